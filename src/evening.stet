@@ -1,0 +1,81 @@
+// What happened at the reception, who noticed it, and the little that the player remembers of that.
+import random
+import ./guests { Guest }
+import ./incidents { Incident, Place }
+
+// Someone who only glimpsed an incident can still be told a story about how it happened.
+pub type View = plain | glimpse
+pub data Sighting { guest: Guest, incident: Incident, view: View }
+
+// What the player remembers of one guest. It's always true, and never the whole truth.
+pub data Recollection { guest: Guest, place: Place?, incident: Incident, did_notice: Bool }
+
+pub data Evening {
+  chain: List<Incident>,
+  sightings: List<Sighting>,
+  recollections: List<Recollection>,
+}
+
+pub fn Evening.new(seed: Int) -> Evening {
+  var rng = random.new(seed)
+  chain = draw_chain(edit rng)
+  unplaced = pick(edit rng, Guest.all)
+  var evening = Evening { chain: copy chain, sightings: [], recollections: [] }
+  for guest in Guest.all {
+    place = if guest == :duchess { Place.dais } else { pick(edit rng, Place.all) }
+    for incident in chain {
+      if draw_view(edit rng, guest, place, incident) is some(view) {
+        evening.sightings.push(Sighting { guest, incident, view })
+      }
+    }
+
+    recalled = pick(edit rng, chain)
+    did_notice = evening.view(guest, recalled) is not none
+    evening.recollections.push(Recollection {
+      guest,
+      place: if guest == unplaced and guest != :duchess { none } else { place },
+      incident: recalled,
+      did_notice,
+    })
+  }
+
+  evening
+}
+
+pub fn Evening.view(self, guest: Guest, incident: Incident) -> View? {
+  @sightings.first_where(seen => seen.guest == guest and seen.incident == incident)?.view
+}
+
+fn pick<T: Copy>(edit rng: random.Rng, choices: [T]) -> T {
+  rng.choice(choices) else panic("there's always something to choose from")
+}
+
+// The trousers, and then one of each guest's two possessions.
+fn draw_chain(edit rng: random.Rng) -> List<Incident> {
+  var chain: List<Incident> = [:trousers]
+  for guest in Guest.all {
+    chain.push(pick(edit rng, Incident.all.filter(incident => incident.owner == guest)))
+  }
+
+  chain.sorted_by(incident => Int(incident))
+}
+
+// Percentage points that are added to a guest's chance of noticing anything.
+table alertness(guest: Guest) -> Int {
+  :quill  => 15
+  :bishop => -15
+  else    => 0
+}
+
+fn draw_view(edit rng: random.Rng, guest: Guest, place: Place, incident: Incident) -> View? {
+  distance = (Int(place) - Int(incident.place)).abs()
+  base = match distance {
+    0 => 80
+    1 => 30
+    else => 10
+  }
+
+  noise = if incident == :trousers { 15 } else { 0 }
+  if rng.below(100) >= base + noise + alertness(guest) { return none }
+  if distance == 0 and rng.below(100) < 60 { :plain } else { :glimpse }
+}

@@ -1,0 +1,22 @@
+test "the trousers come first, and every guest loses one thing" (seed: Int) {
+  chain = Evening(seed).chain
+  expect chain.size == 6 and chain[0] == :trousers
+  for guest in Guest.all { expect chain.count(incident => incident.owner == guest) == 1 }
+}
+
+test "nobody sees what didn't happen" (seed: Int) {
+  evening = Evening(seed)
+  expect evening.sightings.all(seen => evening.chain.has(seen.incident))
+}
+
+test "what the player remembers is true" (seed: Int) {
+  evening = Evening(seed)
+  expect evening.recollections.map(memory => memory.guest) == Guest.all
+  for memory in evening.recollections {
+    seen = evening.sightings.filter(sighting => sighting.guest == memory.guest)
+    expect memory.did_notice == seen.any(sighting => sighting.incident == memory.incident)
+    if memory.place is some(place) {
+      expect seen.all(sighting => sighting.view == :glimpse or sighting.incident.place == place)
+    }
+  }
+}

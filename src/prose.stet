@@ -1,0 +1,29 @@
+// Turns sentences into lines that fit a terminal.
+import unicode/wrapping
+
+const page_width = 78
+
+// Wraps the text, and ends every line with a line feed. `lead` starts the first line, and the other
+// lines are indented to match it.
+pub fn hanging(lead: Str, text: Str) -> Text {
+  rows = wrapping.at_spaces(text, F64(page_width - lead.size), word => F64(word.char_count()))
+  var output = ""
+  for index, row in rows {
+    margin = if index == 0 { lead } else { " ".repeat(lead.size) }
+    output.add("{margin}{row}".trim_end())
+    output.push('\n')
+  }
+
+  output
+}
+
+pub fn paragraph(text: Str) -> Text { hanging("", text) }
+
+pub fn capitalized(text: Str) -> Text {
+  first = text.first_bytes(1)
+  "{first.upper_ascii()}{text[first.size..]}"
+}
+
+expect hanging("1. ", "word ".repeat(16)) == "1. {"word ".repeat(14)}word\n   word\n"
+expect capitalized("the Bishop") == "The Bishop"
+expect capitalized("") == ""

@@ -1,0 +1,200 @@
+// How a guest takes a letter.
+import ./evening { Evening }
+import ./guests { Guest }
+import ./incidents { Incident, incident_count }
+import ./letters { Excuse, Gesture, Sentence }
+import ./opinions { Opinion, Points, Source, may_become }
+
+// What any sentence is worth when it works, and what it's worth when it flatters a weakness.
+const usual_relief: Points = 2
+const flattering_relief: Points = 3
+
+// What a confession adds to an offense that the guest had missed.
+const shock = 1
+
+pub data Accusation { incident: Incident, scapegoat: Guest }
+
+pub type Mind {
+  pub readonly guest: Guest,
+  opinions: [Opinion; incident_count],
+  pub readonly sentences: List<Sentence> = [],  // Everything that the guest has read.
+  pub readonly accusations: List<Accusation> = [],
+}
+  // A guest who knows of an incident by letter has read a sentence about it.
+  claim every incident: Incident {
+    if @opinions[Int(incident)].source is some(:read) { mentions(@sentences, incident) }
+  }
+
+  claim every method {
+    @guest == old @guest and every incident: Incident {
+      may_become((old @opinions)[Int(incident)], @opinions[Int(incident)])
+    }
+  }
+
+// How one sentence went down.
+pub type Reception =
+  | accepted
+  | flattering    // It was the guest's favorite excuse, or blamed their enemy.
+  | needless      // The incident had been forgiven already.
+  | repeated      // The guest has had this before, so it does nothing.
+  | seen_through  // The guest had a plain view, and knows better.
+  | contradicted  // The guest had been given another excuse.
+  | distrusted    // An earlier excuse was exposed.
+  | affronted     // It blamed its own reader.
+
+pub data Remark { sentence: Sentence, reception: Reception }
+pub data Reaction { remarks: List<Remark>, omissions: List<Incident> }
+
+pub table favorite_excuse(guest: Guest) -> Excuse? {
+  :duchess => none
+  :colonel => :wound
+  :bishop  => :wasp
+  :aunt    => :fever
+  :quill   => :love
+}
+
+pub table enemy(guest: Guest) -> Guest {
+  :duchess => :quill
+  :quill   => :colonel
+  :colonel => :bishop
+  :bishop  => :aunt
+  :aunt    => :duchess
+}
+
+// The Duchess takes the trousers personally, since the bow was to her.
+fn offense(guest: Guest, incident: Incident) -> Int {
+  claim 2 <= result <= 4
+
+  if (incident.owner else :duchess) == guest { 4 } else { 2 }
+}
+
+pub fn mentions(letter: [Sentence], incident: Incident) -> Bool {
+  letter.any(sentence => sentence.incident == incident)
+}
+
+pub fn Mind.new(guest: Guest, evening: Evening) -> Mind {
+  claim result.guest == guest and result.sentences.is_empty() and result.accusations.is_empty()
+  claim every incident: Incident {
+    result.opinion(incident).source
+      == evening.view(guest, incident).map(view => Source.witnessed(view))
+  }
+
+  var opinions = [Opinion(); incident_count]
+  for incident in Incident.all {
+    if evening.view(guest, incident) is some(view) {
+      opinions[Int(incident)].learn(:witnessed(view), offense(guest, incident))
+    }
+  }
+
+  Mind { guest, opinions }
+}
+
+pub fn Mind.opinion(self, incident: Incident) -> Opinion { @opinions[Int(incident)] }
+
+pub fn Mind.is_slandered(self) -> Bool {
+  @accusations.any(accusation => accusation.scapegoat == @guest)
+}
+
+pub fn Mind.read_letter(edit self, letter: [Sentence]) -> Reaction {
+  // Every sentence is answered.
+  claim every sentence in letter { result.remarks.any(remark => remark.sentence == sentence) }
+
+  settled = Incident.all.filter(incident => @opinion(incident).is_forgiven())
+  var remarks = List<Remark>()
+  for sentence in letter.sorted_by(each_one => weighing_order(each_one.gesture)) {
+    reception = @read_sentence(sentence, settled.has(sentence.incident))
+    remarks.push(Remark { sentence, reception })
+  }
+
+  omissions = Incident.all.filter(incident => {
+    @opinion(incident).is_resented() and not mentions(@sentences, incident)
+  })
+
+  for incident in omissions { @opinions[Int(incident)].bristle() }
+  Reaction { remarks, omissions }
+}
+
+// Stories are weighed first, so that an admission which happens to come before a lie can't hide it.
+table weighing_order(gesture: Gesture) -> Int {
+  :excuse(_) => 0
+  :blame(_)  => 1
+  :admit     => 2
+  :amends    => 3
+}
+
+// `is_settled` says that the incident was forgiven before this letter came.
+fn Mind.read_sentence(edit self, sentence: Sentence, is_settled: Bool) -> Reception {
+  incident = sentence.incident
+  is_stale = @sentences.any(earlier => earlier.gesture == sentence.gesture)
+  @sentences.push(sentence)
+  edit opinion = @opinions[Int(incident)]
+  opinion.learn(:read, offense(@guest, incident) + shock)
+  match sentence.gesture {
+    :excuse(excuse) => weigh_excuse(edit opinion, @guest, incident, excuse, is_stale)
+    :blame(scapegoat) if scapegoat == @guest => {
+      @accusations.push_unique(Accusation { incident, scapegoat })
+      :affronted
+    }
+    _ if is_settled => :needless
+    :blame(scapegoat) => {
+      @accusations.push_unique(Accusation { incident, scapegoat })
+      weigh_blame(edit opinion, scapegoat == enemy(@guest), is_stale)
+    }
+    :admit if opinion.is_admitted => :repeated
+    :admit => {
+      opinion.accept_admission(usual_relief)
+      :accepted
+    }
+    :amends => {
+      opinion.soften(usual_relief)
+      :accepted
+    }
+  }
+}
+
+fn weigh_excuse(
+  edit opinion: Opinion,
+  guest: Guest,
+  incident: Incident,
+  excuse: Excuse,
+  is_stale: Bool,
+) -> Reception {
+  match opinion.story {
+    :exposed => :distrusted
+    :believed(earlier) if earlier == excuse => :repeated
+    :believed(_) => {
+      opinion.expose(offense(guest, incident))
+      :contradicted
+    }
+    :unexcused if not opinion.is_resented() => :needless
+    :unexcused if opinion.saw_plainly() => {
+      opinion.expose(offense(guest, incident))
+      :seen_through
+    }
+    :unexcused if is_stale => :repeated
+    :unexcused if excuse == favorite_excuse(guest) => {
+      opinion.believe(excuse, flattering_relief)
+      :flattering
+    }
+    :unexcused => {
+      opinion.believe(excuse, usual_relief)
+      :accepted
+    }
+  }
+}
+
+// People will believe anything of an enemy, even against their own eyes.
+fn weigh_blame(edit opinion: Opinion, is_enemy: Bool, is_stale: Bool) -> Reception {
+  if is_stale {
+    :repeated
+  } else if is_enemy {
+    opinion.soften(flattering_relief)
+    :flattering
+  } else if opinion.saw_plainly() {
+    opinion.bristle()
+    :seen_through
+  } else {
+    opinion.soften(usual_relief)
+    :accepted
+  }
+}

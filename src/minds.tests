@@ -1,0 +1,78 @@
+import ./evening { View }
+import ./fixtures { evening_where, letter_of }
+
+fn witness(guest: Guest, seen: [(Incident, View)]) -> Mind {
+  Mind(guest, evening_where(seen.map(((incident, view)) => (guest, incident, view))))
+}
+
+fn Mind.receive(edit self, sentences: [(Incident, Gesture)]) -> List<Reception> {
+  @read_letter(letter_of(sentences)).remarks.map(remark => remark.reception)
+}
+
+test "an admission settles what a guest saw, unless it was theirs" {
+  var colonel = witness(:colonel, [(:trousers, :plain), (:trifle, :plain)])
+  expect colonel.receive([(:trousers, :admit), (:trifle, :admit)]) == [:accepted, :accepted]
+  expect colonel.opinion(:trousers).is_forgiven() and colonel.opinion(:trifle).grudge == 2
+  expect colonel.receive([(:trousers, :admit), (:trifle, :admit)]) == [:needless, :repeated]
+  expect colonel.opinion(:trifle).grudge == 2
+  expect colonel.receive([(:trifle, :amends)]) == [:accepted]
+  expect colonel.opinion(:trifle).is_forgiven()
+}
+
+test "confessing what a guest missed leaves a grudge" {
+  var aunt = witness(:aunt, [])
+  _ = aunt.receive([(:hat, :admit)])
+  expect aunt.opinion(:hat).source == :read and aunt.opinion(:hat).grudge == 1
+}
+
+test "a guest bristles at what no letter has mentioned, and only if they know of it" {
+  var aunt = witness(:aunt, [(:hat, :glimpse), (:pug, :plain)])
+  expect aunt.read_letter(letter_of([(:pug, :admit)])).omissions == [:hat]
+  expect aunt.read_letter([]).omissions == [:hat]
+  expect Incident.all.filter(incident => aunt.opinion(incident).is_resented()) == [:pug, :hat]
+  expect aunt.opinion(:hat).grudge == 4 and aunt.opinion(:pug).grudge == 2
+}
+
+test "an excuse fools a glimpse but not a plain view, wherever it comes in the letter" {
+  var bishop = witness(:bishop, [(:trousers, :glimpse), (:harp, :plain)])
+  expect bishop.receive([(:harp, :admit), (:harp, :excuse(:love)), (:trousers, :excuse(:wound))])
+    == [:seen_through, :accepted, :accepted]
+  expect bishop.opinion(:trousers).is_forgiven() and bishop.opinion(:harp).grudge == 1
+  expect bishop.receive([(:harp, :excuse(:wasp))]) == [:distrusted]
+}
+
+test "a favorite excuse is worth more, and each excuse works once" {
+  var bishop = witness(:bishop, [(:hat, :glimpse), (:harp, :glimpse)])
+  expect bishop.receive([(:hat, :excuse(:wasp)), (:harp, :excuse(:wasp))])
+    == [:flattering, :repeated]
+  expect bishop.opinion(:hat).grudge == 1 and bishop.opinion(:harp).grudge == 2
+}
+
+test "changing an excuse exposes it" {
+  var quill = witness(:quill, [(:pug, :glimpse)])
+  _ = quill.receive([(:pug, :excuse(:wasp))])
+  expect quill.opinion(:pug).is_forgiven()
+  expect quill.receive([(:pug, :excuse(:love))]) == [:contradicted]
+  expect quill.opinion(:pug).grudge == 3
+}
+
+test "a clumsy story can't undo a forgiveness that never rested on an excuse" {
+  var quill = witness(:quill, [(:pug, :plain)])
+  _ = quill.receive([(:pug, :admit)])
+  expect quill.receive([(:pug, :excuse(:love)), (:pug, :blame(:aunt)), (:pug, :blame(:quill))])
+    == [:needless, :needless, :affronted]
+  expect quill.opinion(:pug).is_forgiven() and quill.is_slandered()
+}
+
+test "blame fools a glimpse, or anyone if it falls on their enemy" {
+  var colonel = witness(:colonel, [(:trifle, :plain), (:pug, :plain), (:hat, :glimpse)])
+  expect colonel.receive([
+    (:trifle, :blame(:bishop)),
+    (:pug, :blame(:aunt)),
+    (:hat, :blame(:quill)),
+  ]) == [:flattering, :seen_through, :accepted]
+  expect colonel.receive([(:pug, :blame(:bishop))]) == [:repeated]
+  expect [Incident.trifle, :pug, :hat].map(incident => colonel.opinion(incident).grudge)
+    == [1, 3, 0]
+  expect not colonel.is_slandered()
+}

@@ -1,0 +1,73 @@
+// What one guest thinks about one incident. Only this module can change that.
+import ./evening { View }
+import ./guests { Guest }
+import ./letters { Excuse }
+
+pub type Source = witnessed(View) | told(Guest) | read
+
+// Once an excuse has been exposed, no other is believed for that incident.
+pub type Story = unexcused | believed(Excuse) | exposed
+
+pub type Points = Int where 1 <= it <= 9
+
+pub type Opinion {
+  pub readonly source: Source? = none,
+  pub readonly grudge: Int = 0,
+  pub readonly story: Story = :unexcused,
+  pub readonly is_admitted: Bool = false,
+}
+  claim @grudge >= 0
+  // What isn't known isn't resented.
+  claim if @source is none { @grudge == 0 and @story is :unexcused }
+  claim every method { may_become(old self, self) }
+
+// The ways that an opinion may change, over one step or many.
+pub spec fn may_become(before: Opinion, after: Opinion) -> Bool {
+  keeps_source = before.source is none or after.source == before.source
+  stays_exposed = before.story is not :exposed or after.story is :exposed
+  was_forgiven = before.source is not none and before.grudge == 0
+  stays_forgiven = after.grudge == 0 and after.story == before.story
+  is_caught_out = before.story is :believed(_) and after.story is :exposed
+  keeps_source and stays_exposed and (not was_forgiven or stays_forgiven or is_caught_out)
+}
+
+pub fn Opinion.new() -> Opinion { Opinion {} }
+
+pub fn Opinion.is_known(self) -> Bool { @source is not none }
+pub fn Opinion.is_resented(self) -> Bool { @grudge > 0 }
+pub fn Opinion.is_forgiven(self) -> Bool { @is_known() and @grudge == 0 }
+pub fn Opinion.saw_plainly(self) -> Bool { @source is some(:witnessed(:plain)) }
+
+// Hearing of an incident a second time changes nothing.
+pub fn Opinion.learn(edit self, source: Source, offense: Points) {
+  if @is_known() { return }
+  @source = source
+  @grudge = offense
+}
+
+pub fn Opinion.soften(edit self, relief: Points) { @grudge = max(@grudge - relief, 0) }
+
+pub fn Opinion.bristle(edit self) {
+  if @is_resented() { @grudge += 1 }
+}
+
+pub fn Opinion.accept_admission(edit self, relief: Points) {
+  @is_admitted = true
+  @soften(relief)
+}
+
+pub fn Opinion.believe(edit self, excuse: Excuse, relief: Points) {
+  proved require @is_resented() and @story is :unexcused
+
+  @story = :believed(excuse)
+  @soften(relief)
+}
+
+// The offense returns, a little worse than it was, and has to be admitted afresh.
+pub fn Opinion.expose(edit self, offense: Points) {
+  proved require @is_resented() or @story is :believed(_)
+
+  @story = :exposed
+  @grudge = max(@grudge, offense) + 1
+  @is_admitted = false
+}

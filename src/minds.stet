@@ -1,4 +1,4 @@
-// How a guest takes a letter.
+// How a guest takes a letter, and what happens when two of them compare notes.
 import ./evening { Evening }
 import ./guests { Guest }
 import ./incidents { Incident, incident_count }
@@ -197,4 +197,50 @@ fn weigh_blame(edit opinion: Opinion, is_enemy: Bool, is_stale: Bool) -> Recepti
     opinion.soften(usual_relief)
     :accepted
   }
+}
+
+// What a guest takes away from a conversation.
+pub type News = learned(Incident) | exposed(Incident, Disproof) | slandered(Incident)
+
+// How the other guest gave an excuse away.
+pub type Disproof = eyewitness | other_excuse(Excuse) | warning
+
+// Guests keep quiet about what they've forgiven, unless there's an accusation to pass on.
+fn Mind.brings_up(self, incident: Incident) -> Bool {
+  opinion = @opinion(incident)
+  is_juicy = @accusations.any(accusation => accusation.incident == incident)
+  opinion.is_resented() or (opinion.is_known() and is_juicy)
+}
+
+fn disproof(excuse: Excuse, theirs: Opinion) -> Disproof? {
+  if theirs.saw_plainly() { return :eyewitness }
+  match theirs.story {
+    :believed(other) => if other == excuse { none } else { :other_excuse(other) }
+    :exposed => :warning
+    :unexcused => none
+  }
+}
+
+// One side of a conversation.
+pub fn Mind.listen_to(edit self, other: Mind) -> List<News> {
+  var news = List<News>()
+  for incident in Incident.all {
+    edit opinion = @opinions[Int(incident)]
+    if not opinion.is_known() and other.brings_up(incident) {
+      opinion.learn(:told(other.guest), offense(@guest, incident))
+      news.push(:learned(incident))
+    } else if opinion.story is :believed(excuse)
+        and disproof(excuse, other.opinion(incident)) is some(reason) {
+      opinion.expose(offense(@guest, incident))
+      news.push(:exposed(incident, reason))
+    }
+  }
+
+  for accusation in other.accusations {
+    if @accusations.has(accusation) { continue }
+    @accusations.push(accusation)
+    if accusation.scapegoat == @guest { news.push(:slandered(accusation.incident)) }
+  }
+
+  news
 }

@@ -76,3 +76,52 @@ test "blame fools a glimpse, or anyone if it falls on their enemy" {
     == [1, 3, 0]
   expect not colonel.is_slandered()
 }
+
+test "guests pass on what they resent, and keep quiet about what they've forgiven" {
+  var quill = witness(:quill, [(:pug, :plain), (:hat, :plain)]), bishop = witness(:bishop, [])
+  _ = quill.receive([(:pug, :admit)])
+  expect bishop.listen_to(quill) == [:learned(:hat)]
+  expect bishop.opinion(:hat).source == :told(:quill) and bishop.opinion(:hat).grudge == 4
+  expect bishop.listen_to(quill) == []
+}
+
+test "gossip doesn't revive what was forgiven on an honest admission" {
+  var aunt = witness(:aunt, [(:hat, :glimpse)])
+  _ = aunt.receive([(:hat, :admit)])
+  expect aunt.listen_to(witness(:bishop, [(:hat, :plain)])) == []
+  expect aunt.opinion(:hat).is_forgiven()
+}
+
+fn fooled(guest: Guest, excuse: Excuse) -> Mind {
+  var mind = witness(guest, [(:trousers, :glimpse)])
+  _ = mind.receive([(:trousers, :excuse(excuse))])
+  expect mind.opinion(:trousers).is_forgiven()
+  mind
+}
+
+test "an excuse survives a glimpse, or a guest who was told the same" {
+  var aunt = fooled(:aunt, :wasp)
+  expect aunt.listen_to(witness(:quill, [(:trousers, :glimpse)])) == []
+  expect aunt.listen_to(fooled(:bishop, :wasp)) == []
+  expect aunt.opinion(:trousers).is_forgiven()
+}
+
+test "an excuse is exposed by a plain view, another excuse, or a guest who has found you out" {
+  var aunt = fooled(:aunt, :wasp), bishop = fooled(:bishop, :wasp), quill = fooled(:quill, :love)
+  expect aunt.listen_to(witness(:colonel, [(:trousers, :plain)]))
+    == [:exposed(:trousers, :eyewitness)]
+  expect quill.listen_to(bishop) == [:exposed(:trousers, :other_excuse(:wasp))]
+  expect bishop.listen_to(aunt) == [:exposed(:trousers, :warning)]
+  expect [aunt, bishop, quill].all(mind => mind.opinion(:trousers).grudge == 3)
+}
+
+test "an accusation travels until it reaches the scapegoat, who takes back no forgiveness" {
+  var colonel = witness(:colonel, [(:pug, :plain)]), quill = witness(:quill, [])
+  var bishop = witness(:bishop, [(:pug, :plain)])
+  _ = bishop.receive([(:pug, :admit)])
+  _ = colonel.receive([(:pug, :blame(:bishop))])
+  expect quill.listen_to(colonel) == [:learned(:pug)]
+  expect bishop.listen_to(quill) == [:slandered(:pug)]
+  expect bishop.listen_to(colonel) == []
+  expect bishop.is_slandered() and bishop.opinion(:pug).is_forgiven()
+}

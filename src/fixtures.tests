@@ -1,8 +1,10 @@
 // Helpers for writing an evening and a letter out by hand.
+import ./calendar { Meeting, verdict_day }
 import ./evening { Evening, Sighting, View }
 import ./guests { Guest }
 import ./incidents { Incident }
 import ./letters { Gesture, Sentence }
+import ./weeks { Week }
 
 pub fn evening_where(seen: [(Guest, Incident, View)]) -> Evening {
   Evening {
@@ -14,4 +16,9 @@ pub fn evening_where(seen: [(Guest, Incident, View)]) -> Evening {
 
 pub fn letter_of(sentences: [(Incident, Gesture)]) -> List<Sentence> {
   sentences.map(((incident, gesture)) => Sentence { incident, gesture })
+}
+
+// A week in which the same two guests meet every afternoon.
+pub fn week_where(seen: [(Guest, Incident, View)], host: Guest, companion: Guest) -> Week {
+  Week(evening_where(seen), List.filled(verdict_day, Meeting { host, companion }))
 }

@@ -1,0 +1,137 @@
+// The week of letters: what may be posted, when guests meet, and when their replies arrive.
+import ./calendar { Day, Diary, verdict_day }
+import ./evening { Evening }
+import ./guests { Guest, guest_count }
+import ./incidents { Incident }
+import ./letters { Sentence }
+import ./minds { Mind, News, Reaction }
+import ./opinions { Opinion }
+
+pub const letters_per_day = 2
+pub const starting_purse = 4
+
+// `before` and `after` are the guest's mind on opening the letter and on finishing it.
+pub data Reply { reaction: Reaction, before: Mind, after: Mind }
+pub data Postscript { informant: Guest, news: News }
+
+// Without a reply, it's a note that a guest was provoked into sending. `mind` is as it was sealed.
+pub data Mail { mind: Mind, reply: Reply?, postscripts: List<Postscript> }
+
+// What a guest has written and not yet sent.
+data Desk { reply: Reply? = none, due: Day = 0, postscripts: List<Postscript> = [] }
+
+pub data Posted { reader: Guest, day: Day, letter: List<Sentence> }
+
+pub type Refusal =
+  | week_over
+  | no_more_today
+  | awaiting_reply
+  | too_costly
+  | never_happened(Incident)
+
+pub type Week {
+  pub readonly evening: Evening,
+  pub readonly diary: Diary,
+  pub readonly day: Day = 0,
+  pub readonly purse: Int = starting_purse,
+  pub readonly posted: List<Posted> = [],
+  minds: [Mind; guest_count],
+  desks: [Desk; guest_count],
+}
+
+// How many days a guest takes to answer.
+pub table delay(guest: Guest) -> Int {
+  :colonel or :quill => 1
+  :bishop or :aunt   => 2
+  :duchess           => 3
+}
+
+pub fn Week.new(take evening: Evening, take diary: Diary) -> Week {
+  minds = [
+    Mind(:duchess, evening),
+    Mind(:colonel, evening),
+    Mind(:bishop, evening),
+    Mind(:aunt, evening),
+    Mind(:quill, evening),
+  ]
+
+  Week { evening, diary, minds, desks: [Desk {}, Desk {}, Desk {}, Desk {}, Desk {}] }
+}
+
+pub fn Week.of_seed(seed: Int) -> Week { Week(Evening(seed), calendar.draw_diary(seed)) }
+
+pub fn Week.mind(self, guest: Guest) -> read Mind { @minds[Int(guest)] }
+
+pub fn Week.opinion(self, guest: Guest, incident: Incident) -> Opinion {
+  @minds[Int(guest)].opinion(incident)
+}
+
+pub fn Week.is_over(self) -> Bool { @day == verdict_day }
+pub fn Week.is_awaiting(self, guest: Guest) -> Bool { @desks[Int(guest)].reply is not none }
+pub fn Week.has_written(self, guest: Guest) -> Bool { @posted.any(sent => sent.reader == guest) }
+pub fn Week.letters_left(self) -> Int { letters_per_day - @posted.count(sent => sent.day == @day) }
+
+// The day on which a letter that's posted now would be answered.
+pub fn Week.reply_day(self, guest: Guest) -> Day { min(@day + delay(guest), verdict_day) }
+
+pub fn Week.refusal(self, reader: Guest, letter: [Sentence]) -> Refusal? {
+  if @is_over() { return :week_over }
+  if @letters_left() <= 0 { return :no_more_today }
+  if @is_awaiting(reader) { return :awaiting_reply }
+  if letters.cost(letter) > @purse { return :too_costly }
+  invented = try letter.first_where(sentence => not @evening.chain.has(sentence.incident))
+  :never_happened(invented.incident)
+}
+
+// A letter goes by hand, so it's read before that afternoon's meeting.
+pub fn Week.post(edit self, reader: Guest, letter: [Sentence]) {
+  if @refusal(reader, letter) is some(reason) { fail reason }
+  @purse -= letters.cost(letter)
+  @posted.push(Posted { reader, day: @day, letter })
+  due = min(@day + delay(reader), verdict_day)
+  edit mind = @minds[Int(reader)]
+  before = copy mind
+  reaction = mind.read_letter(letter)
+  @desks[Int(reader)] = Desk { reply: Reply { reaction, before, after: mind }, due }
+}
+
+// Holds the afternoon's meeting, and returns the next morning's post.
+pub fn Week.next_day(edit self) -> List<Mail> {
+  require not @is_over()
+
+  @hold_meeting()
+  @day += 1
+  var post = List<Mail>()
+  for guest in Guest.all {
+    edit desk = @desks[Int(guest)]
+    is_ready = if desk.reply is none { not desk.postscripts.is_empty() } else { desk.due <= @day }
+    if is_ready {
+      Desk { reply, postscripts, .. } = replace(edit desk, Desk {})
+      post.push(Mail { mind: @minds[Int(guest)], reply, postscripts })
+    }
+  }
+
+  post
+}
+
+// Each listens to the other as they were on arriving, so it doesn't matter who speaks first.
+fn Week.hold_meeting(edit self) {
+  require not @is_over()
+
+  meeting = @diary[@day]
+  host = copy @minds[Int(meeting.host)]
+  companion = copy @minds[Int(meeting.companion)]
+  host_news = @minds[Int(meeting.host)].listen_to(companion)
+  companion_news = @minds[Int(meeting.companion)].listen_to(host)
+  @jot_down(meeting.host, meeting.companion, host_news)
+  @jot_down(meeting.companion, meeting.host, companion_news)
+}
+
+// Only a slander will make a guest write first.
+fn Week.jot_down(edit self, guest: Guest, informant: Guest, all_news: [News]) {
+  for news in all_news {
+    if news is :slandered(_) or @has_written(guest) {
+      @desks[Int(guest)].postscripts.push(Postscript { informant, news })
+    }
+  }
+}

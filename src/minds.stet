@@ -20,11 +20,6 @@ pub type Mind {
   pub readonly sentences: List<Sentence> = [],  // Everything that the guest has read.
   pub readonly accusations: List<Accusation> = [],
 }
-  // A guest who knows of an incident by letter has read a sentence about it.
-  claim every incident: Incident {
-    if @opinions[Int(incident)].source is some(:read) { mentions(@sentences, incident) }
-  }
-
   claim every method {
     @guest == old @guest and every incident: Incident {
       may_become((old @opinions)[Int(incident)], @opinions[Int(incident)])
@@ -72,6 +67,12 @@ pub fn mentions(letter: [Sentence], incident: Incident) -> Bool {
   letter.any(sentence => sentence.incident == incident)
 }
 
+pub spec fn accuses(letter: [Sentence], accusation: Accusation) -> Bool {
+  any sentence in letter {
+    sentence.incident == accusation.incident and sentence.gesture == :blame(accusation.scapegoat)
+  }
+}
+
 pub fn Mind.new(guest: Guest, evening: Evening) -> Mind {
   claim result.guest == guest and result.sentences.is_empty() and result.accusations.is_empty()
   claim every incident: Incident {
@@ -98,6 +99,16 @@ pub fn Mind.is_slandered(self) -> Bool {
 pub fn Mind.read_letter(edit self, letter: [Sentence]) -> Reaction {
   // Every sentence is answered.
   claim every sentence in letter { result.remarks.any(remark => remark.sentence == sentence) }
+
+  // The guest learns nothing but what the letter says.
+  claim every incident: Incident {
+    @opinion(incident).source == (old self).opinion(incident).source
+      or (@opinion(incident).source is some(:read) and mentions(letter, incident))
+  }
+
+  claim every accusation in @accusations {
+    (old @accusations).has(accusation) or accuses(letter, accusation)
+  }
 
   settled = Incident.all.filter(incident => @opinion(incident).is_forgiven())
   var remarks = List<Remark>()
@@ -223,6 +234,16 @@ fn disproof(excuse: Excuse, theirs: Opinion) -> Disproof? {
 
 // One side of a conversation.
 pub fn Mind.listen_to(edit self, other: Mind) -> List<News> {
+  // The guest learns nothing but what the other knows.
+  claim every incident: Incident {
+    @opinion(incident).source == (old self).opinion(incident).source
+      or (@opinion(incident).source == :told(other.guest) and other.opinion(incident).is_known())
+  }
+
+  claim every accusation in @accusations {
+    (old @accusations).has(accusation) or other.accusations.has(accusation)
+  }
+
   var news = List<News>()
   for incident in Incident.all {
     edit opinion = @opinions[Int(incident)]

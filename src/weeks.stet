@@ -5,7 +5,7 @@ import ./guests { Guest, guest_count }
 import ./incidents { Incident }
 import ./letters { Sentence }
 import ./minds { Mind, News, Reaction }
-import ./opinions { Opinion }
+import ./opinions { Opinion, may_become }
 
 pub const letters_per_day = 2
 pub const starting_purse = 4
@@ -37,6 +37,47 @@ pub type Week {
   pub readonly posted: List<Posted> = [],
   minds: [Mind; guest_count],
   desks: [Desk; guest_count],
+}
+  claim every guest: Guest { @minds[Int(guest)].guest == guest }
+
+  // A guest resents only what they witnessed, were told or read.
+  claim every guest: Guest, incident: Incident { has_grounds(self, guest, incident) }
+
+  // Nobody hears that the player blamed someone, unless a letter did.
+  claim every guest: Guest {
+    every accusation in @minds[Int(guest)].accusations {
+      any sent in @posted { minds.accuses(sent.letter, accusation) }
+    }
+  }
+
+  // What's forgiven stays forgiven, unless the excuse that the guest believed is exposed.
+  claim every method {
+    every guest: Guest, incident: Incident {
+      may_become((old self).opinion(guest, incident), @opinion(guest, incident))
+    }
+  }
+
+  // Every guinea is accounted for.
+  claim 0 <= @purse == starting_purse - @posted.sum(sent => letters.cost(sent.letter))
+
+spec fn has_grounds(week: Week, guest: Guest, incident: Incident) -> Bool {
+  opinion = week.opinion(guest, incident)
+  match opinion.source {
+    none => not opinion.is_resented()
+    some(:witnessed(view)) => week.evening.view(guest, incident) == view
+    some(:told(teller)) =>
+      week.opinion(teller, incident).is_known() and have_met(week, guest, teller)
+    some(:read) => any sent in week.posted {
+      sent.reader == guest and minds.mentions(sent.letter, incident)
+    }
+  }
+}
+
+spec fn have_met(week: Week, a: Guest, b: Guest) -> Bool {
+  any day in 0..week.day {
+    meeting = week.diary[day]
+    (meeting.host == a and meeting.companion == b) or (meeting.host == b and meeting.companion == a)
+  }
 }
 
 // How many days a guest takes to answer.
@@ -85,6 +126,18 @@ pub fn Week.refusal(self, reader: Guest, letter: [Sentence]) -> Refusal? {
 
 // A letter goes by hand, so it's read before that afternoon's meeting.
 pub fn Week.post(edit self, reader: Guest, letter: [Sentence]) {
+  claim fails == ((old self).refusal(reader, letter) is not none)
+  claim if fails { identical(self, old self) }
+  claim if succeeds {
+    @posted == old @posted + [Posted { reader, day: @day, letter }]
+  }
+
+  claim if succeeds {
+    @desks[Int(reader)].reply is some(reply) and every sentence in letter {
+      reply.reaction.remarks.any(remark => remark.sentence == sentence)
+    }
+  }
+
   if @refusal(reader, letter) is some(reason) { fail reason }
   @purse -= letters.cost(letter)
   @posted.push(Posted { reader, day: @day, letter })
@@ -99,8 +152,32 @@ pub fn Week.post(edit self, reader: Guest, letter: [Sentence]) {
 pub fn Week.next_day(edit self) -> List<Mail> {
   require not @is_over()
 
-  @hold_meeting()
-  @day += 1
+  // Gossip is never made up: whatever a guest learns, another guest already knew.
+  claim every guest: Guest, incident: Incident {
+    if not (old self).opinion(guest, incident).is_known() and @opinion(guest, incident).is_known() {
+      @opinion(guest, incident).source is some(:told(teller))
+        and (old self).opinion(teller, incident).is_known()
+    }
+  }
+
+  // No reply is outstanding at the verdict.
+  claim if @is_over() {
+    every guest: Guest { not @is_awaiting(guest) }
+  }
+
+  // A reply is either delivered or still waiting, and never both.
+  claim every guest: Guest {
+    if (old @desks)[Int(guest)].reply is some(reply) {
+      if @is_awaiting(guest) {
+        identical(@desks[Int(guest)].reply, some(reply))
+          and not result.any(mail => mail.mind.guest == guest)
+      } else {
+        result.any(mail => mail.mind.guest == guest and identical(mail.reply, some(reply)))
+      }
+    }
+  }
+
+  @spend_afternoon()
   var post = List<Mail>()
   for guest in Guest.all {
     edit desk = @desks[Int(guest)]
@@ -114,11 +191,13 @@ pub fn Week.next_day(edit self) -> List<Mail> {
   post
 }
 
-// Each listens to the other as they were on arriving, so it doesn't matter who speaks first.
-fn Week.hold_meeting(edit self) {
+// Ends the day. Each listens to the other as they were on arriving, so it doesn't matter who speaks
+// first.
+fn Week.spend_afternoon(edit self) {
   require not @is_over()
 
   meeting = @diary[@day]
+  @day += 1
   host = copy @minds[Int(meeting.host)]
   companion = copy @minds[Int(meeting.companion)]
   host_news = @minds[Int(meeting.host)].listen_to(companion)

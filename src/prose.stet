@@ -24,6 +24,12 @@ pub fn capitalized(text: Str) -> Text {
   "{first.upper_ascii()}{text[first.size..]}"
 }
 
+pub fn listed(items: [Text]) -> Text {
+  if items.size < 2 { return items.join("") }
+  "{items[..items.size - 1].join(", ")} and {items[items.size - 1]}"
+}
+
+expect listed(["a"]) == "a" and listed(["a", "b", "c"]) == "a, b and c"
 expect hanging("1. ", "word ".repeat(16)) == "1. {"word ".repeat(14)}word\n   word\n"
 expect capitalized("the Bishop") == "The Bishop"
 expect capitalized("") == ""

@@ -1,0 +1,214 @@
+// Words the guests' letters.
+import ./guests { Guest }
+import ./incidents { Incident }
+import ./minds { Disproof, Mind, Remark }
+import ./opinions { Opinion }
+import ./prose { capitalized, paragraph }
+import ./verdicts
+import ./voices { Cue, say }
+import ./weeks { Mail, Postscript, Reply }
+
+pub fn mail_text(mail: Mail) -> Text {
+  guest = mail.mind.guest
+  var paragraphs: List<Text> = [voices.greeting(guest)]
+  if mail.reply is some(reply) {
+    paragraphs.append(reply_paragraphs(reply))
+    paragraphs.push("{closing(reply.after)}\n{voices.signature(guest)}")
+    for index, postscript in mail.postscripts {
+      paragraphs.push("{"P.".repeat(index + 1)}S. {postscript_text(guest, postscript, index)}")
+    }
+
+    if not mail.postscripts.is_empty() and verdicts.mood(mail.mind) != verdicts.mood(reply.after) {
+      paragraphs.push("Disregard my compliments above. {closing(mail.mind)}")
+    }
+  } else {
+    for index, postscript in mail.postscripts {
+      paragraphs.push(postscript_text(guest, postscript, index))
+    }
+
+    paragraphs.push("{closing(mail.mind)}\n{voices.signature(guest)}")
+  }
+
+  paragraph(paragraphs.join("\n\n"))
+}
+
+// One for each incident that the letter mentioned, and one for what it left out.
+fn reply_paragraphs(reply: Reply) -> List<Text> {
+  guest = reply.after.guest
+  var paragraphs = List<Text>()
+  for incident in Incident.all {
+    remarks = reply.reaction.remarks.filter(remark => remark.sentence.incident == incident)
+    if remarks.is_empty() { continue }
+
+    turn = reply.before.sentences.size + paragraphs.size
+    var lines: List<Text> = [opening(reply.before, incident, turn)]
+    for remark in remarks.sorted_by(each_one => each_one.sentence.gesture != :admit) {
+      lines.push(remark_text(guest, remark, turn))
+    }
+
+    after = reply.after.opinion(incident)
+    if not (reply.before.opinion(incident).is_forgiven() and after.is_forgiven()) {
+      lines.push(say(guest, standing(after), turn))
+    }
+
+    paragraphs.push(lines.join(" "))
+  }
+
+  if not reply.reaction.omissions.is_empty() {
+    things = prose.listed(reply.reaction.omissions.map(incident => thing(guest, incident)))
+    paragraphs.push(say(guest, :omission, thing: things))
+  }
+
+  if paragraphs.is_empty() {
+    paragraphs.push("Thank you for your note. I cannot think what prompted it.")
+  }
+
+  paragraphs
+}
+
+// What the writer calls an incident.
+fn thing(writer: Guest, incident: Incident) -> Text {
+  whose = match incident.owner {
+    none => "your"
+    some(owner) => if owner == writer { "my" } else { "the" }
+  }
+
+  "{whose} {incident.name}"
+}
+
+// Names the incident, and says how the guest came to know of it.
+fn opening(before: Mind, incident: Incident, turn: Size) -> Text {
+  guest = before.guest
+  subject = thing(guest, incident)
+  if minds.mentions(before.sentences, incident) { return "You return to {subject}." }
+  match before.opinion(incident).source {
+    none | some(:read) =>
+      "{say(guest, :astonished, turn, subject)} {realization(incident, incident.owner == guest)}"
+    some(:witnessed(:plain)) => "{say(guest, :saw, turn, subject)} {detail(incident)}"
+    some(:witnessed(:glimpse)) => say(guest, :glimpsed, turn, subject)
+    some(:told(teller)) => say(guest, :was_told, turn, subject, teller.title)
+  }
+}
+
+fn remark_text(guest: Guest, remark: Remark, turn: Size) -> Text {
+  match remark.sentence.gesture {
+    :admit => match remark.reception {
+      :needless => "You confess it, but it is already forgiven."
+      :repeated => "You have confessed it before, and it does not improve with repetition."
+      else => say(guest, :admitted, turn)
+    }
+    :excuse(excuse) => match remark.reception {
+      :needless => "There was no need to bring {excuse.title} into it."
+      :repeated => "You have already had the use of {excuse.title}."
+      :contradicted => "Now it is {excuse.title}? That is not what you told me before."
+      :distrusted => "You now plead {excuse.title}, but I have done with your excuses for it."
+      :seen_through => say(guest, :disbelieved, turn, other: excuse.title)
+      :flattering => say(guest, :touched, turn, other: excuse.title)
+      else => say(guest, :believed, turn, other: excuse.title)
+    }
+    :blame(scapegoat) => match remark.reception {
+      :needless => "It is too late to bring {scapegoat.title} into it."
+      :repeated => "{capitalized(scapegoat.title)} cannot have done everything."
+      :affronted => say(guest, :affronted, turn)
+      :seen_through => say(guest, :blame_rejected, turn, other: scapegoat.title)
+      :flattering => say(guest, :blame_relished, turn, other: scapegoat.title)
+      else => say(guest, :blame_accepted, turn, other: scapegoat.title)
+    }
+    :amends => match remark.reception {
+      :needless => "No amends were needed, but I shall not stop you."
+      else => say(guest, :compensated, turn)
+    }
+  }
+}
+
+fn standing(opinion: Opinion) -> Cue {
+  match opinion.grudge {
+    0 => :forgiven
+    1 => :rankles
+    else => :unforgiven
+  }
+}
+
+fn closing(mind: Mind) -> Text {
+  cue: Cue = match verdicts.mood(mind) {
+    :warm => :warm
+    :civil => :civil
+    :cold => :cold
+    :furious => :furious
+  }
+
+  grievance = if mind.is_slandered() {
+    "You blamed me, and that I shall never forgive. "
+  } else {
+    ""
+  }
+
+  "{grievance}{say(mind.guest, cue)}"
+}
+
+// Only the first says that the two have met, since the rest would say it again.
+fn postscript_text(guest: Guest, postscript: Postscript, index: Size) -> Text {
+  informant = postscript.informant.title
+  who = if index == 0 {
+    "I have been comparing notes with {informant}, who"
+  } else {
+    "{capitalized(informant)} further"
+  }
+
+  match postscript.news {
+    :learned(incident) => "{who} tells me about {thing(guest, incident)}. {realization(incident, incident.owner == guest)}"
+    :slandered(incident) => "{who} says that you are blaming ME for {thing(guest, incident)}."
+    :exposed(incident, disproof) =>
+      "{who} {disproof_text(disproof, thing(guest, incident))} And I believed you!"
+  }
+}
+
+fn disproof_text(disproof: Disproof, subject: Str) -> Text {
+  match disproof {
+    :eyewitness =>
+      "had a plain view of {subject}, and laughed at your excuse until the cups rattled."
+    :other_excuse(excuse) =>
+      "was told that you put {subject} down to {excuse.title}. We laid your letters side by side."
+    :warning => "has already caught you fibbing about {subject}."
+  }
+}
+
+// What stays with someone who had a plain view.
+table detail(incident: Incident) -> Str {
+  :trousers => "They were lavender underneath."
+  :bust     => "The nose was found in an ice bucket."
+  :train    => "It followed you like a faithful hound."
+  :trifle   => "You sank quite slowly."
+  :punch    => "It has taken the pattern off the carpet."
+  :pug      => "He tried to fight a sideboard."
+  :shawl    => "You knotted it at the hip."
+  :hat      => "You appeared to be trying it for size."
+  :orchid   => "You attempted to balance it back on."
+  :sonnets  => "They burned with a purple flame."
+  :harp     => "You came out striped."
+}
+
+// What dawns on someone who had missed it.
+table realization(incident: Incident, is_owner: Bool) -> Str {
+  :trousers | _     => "I had taken the noise for a chair."
+  :bust     | true  => "I had merely thought that he looked less disapproving."
+  :bust     | false => "That would explain what was in my drink."
+  :train    | true  => "I had put it down to moth, and spoken to a maid."
+  :train    | false => "I had supposed that they were being worn shorter."
+  :trifle   | true  => "Had two helpings afterwards."
+  :trifle   | false => "I ate some of that."
+  :punch    | true  => "Thought the men had drunk it. Was proud."
+  :punch    | false => "So that is what dissolved my shoes."
+  :pug      | true  => "I have had two specialists to him!"
+  :pug      | false => "I had thought that it was a tenor."
+  :shawl    | true  => "I have been wearing it in bed!"
+  :shawl    | false => "I had taken you for a visiting Scotsman."
+  :hat      | true  => "I have since confirmed forty children in it."
+  :hat      | false => "I had wondered why he went home with it round his neck."
+  :orchid   | true  => "I have been sitting up with the stalk."
+  :orchid   | false => "And I congratulated him on it as I left."
+  :sonnets  | true  => "I thought that a publisher had stolen them! I was so happy!"
+  :sonnets  | false => "I had wondered why we were spared the reading."
+  :harp     | true  => "I played it for an hour yesterday, and thought I had become modern."
+  :harp     | false => "I had thought it the best she ever played."
+}

@@ -1,0 +1,68 @@
+import ./fixtures { letter_of, week_where }
+import ./letters { Gesture, Sentence }
+import ./weeks { Week }
+
+fn unwrapped(mail: Mail) -> List<Text> {
+  mail_text(mail).trim().split_text("\n\n").map(block => block.replace("\n", " "))
+}
+
+test "a reply answers what was seen, what was news and what was left out" {
+  var week = week_where([(:colonel, :trousers, :plain), (:colonel, :pug, :glimpse)], :aunt, :quill)
+  week.post(:colonel, letter_of([(:trifle, :admit), (:trousers, :admit)]))
+  expect unwrapped(week.next_day()[0]) == [
+    "Pym,",
+    "Saw your trousers at point-blank range. They were lavender underneath. Owned up like a man. Say no more.",
+    "Good God, man. No intelligence had reached me of my trifle. Had two helpings afterwards. Frank report. Like that. Hostilities continue.",
+    "Not a word about the pug, I notice. We had a name for that in the regiment.",
+    "Have been oiling my horsewhip. Thrupp (Col., retd.)",
+  ]
+}
+
+test "a postscript takes back a forgiveness that rested on an exposed excuse" {
+  var week = week_where([(:colonel, :hat, :glimpse), (:quill, :hat, :plain)], :colonel, :quill)
+  week.post(:colonel, letter_of([(:hat, :excuse(:wasp))]))
+  paragraphs = unwrapped(week.next_day()[0])
+  expect paragraphs[1].ends_with("Say no more.")
+  expect paragraphs[3].starts_with(
+    "P.S. I have been comparing notes with Miss Quill, who had a plain view of the hat"
+  )
+  expect paragraphs[4].ends_with("Advise you to keep to your own side of the High Street.")
+}
+
+// Whether a paragraph names the incident, and answers a confession.
+fn addresses(paragraph_text: Str, guest: Guest, incident: Incident) -> Bool {
+  answers = List.filled_by(3, turn => say(guest, :admitted, turn))
+    + ["You confess it", "You have confessed it"]
+  paragraph_text.contains(" {incident.name}")
+    and answers.any(answer => paragraph_text.contains(answer))
+}
+
+type Slot = Int where 0 <= it < 6
+data Draft { reader: Guest, sentences: List<(Slot, Gesture)> }
+
+test "every letter gets one reply, whose words address every admission" (
+  seed: Int,
+  days: [List<Draft>; 6],
+) {
+  var week = Week.of_seed(seed), unanswered = Map<Guest, List<Sentence>>()
+  for drafts in days {
+    for draft in drafts {
+      letter =
+        letter_of(draft.sentences.map(((slot, gesture)) => (week.evening.chain[slot], gesture)))
+      week.post(draft.reader, letter) catch _ { continue }
+      expect not unanswered.has(draft.reader)
+      unanswered[draft.reader] = letter
+    }
+
+    for mail in week.next_day() {
+      paragraphs = unwrapped(mail)
+      if mail.reply is none { continue }
+      letter = unanswered.swap_remove(mail.mind.guest) else panic("a reply to no letter")
+      for sentence in letter.filter(each_one => each_one.gesture == :admit) {
+        expect paragraphs.any(text => addresses(text, mail.mind.guest, sentence.incident))
+      }
+    }
+  }
+
+  expect unanswered.is_empty()
+}

@@ -1,0 +1,42 @@
+import ./fixtures { letter_of }
+
+test "commands may be terse, or in something like English" {
+  expect parse("write aunt") == :write(:aunt)
+  expect parse("  Write a letter to Aunt Lavinia.") == :write(:aunt)
+  expect parse("I confess to the trousers, the pug and the hat")
+    == :add(letter_of([(:trousers, :admit), (:pug, :admit), (:hat, :admit)]))
+  expect parse("plead an old wound for my trousers")
+    == :add(letter_of([(:trousers, :excuse(:wound))]))
+  expect parse("blame Miss Quill for the Colonel's trifle")
+    == :add(letter_of([(:trifle, :blame(:quill))]))
+  expect parse("offer amends for the harp") == :add(letter_of([(:harp, :amends)]))
+  expect parse("post the letter") == :plain(:send)
+}
+
+test "nothing is guessed" {
+  expect parse("admit trousers and triffle") fails :unknown_word("triffle")
+  expect parse("grovel") fails :unknown_word("grovel")
+  expect parse("\u{1b}c") fails :unknown_word("\u{fffd}c")
+  line = each(
+    "admit",
+    "admit bishop",
+    "excuse hat",
+    "excuse hat wasp love",
+    "blame hat",
+    "write",
+    "write aunt hat",
+    "send aunt",
+  )
+  expect parse(line) fails :usage(_)
+}
+
+test "every sentence can be typed" (sentence: Sentence) {
+  words = match sentence.gesture {
+    :admit => "admit"
+    :excuse(excuse) => "excuse {excuse.name}"
+    :blame(guest) => "blame {guest.name}"
+    :amends => "amends"
+  }
+
+  expect parse("{words} {sentence.incident.name}") == :add([sentence])
+}

@@ -1,0 +1,20 @@
+test "the briefing gives away no sighting" (seed: Int) {
+  evening = Evening(seed)
+  expect disaster(evening) == disaster(Evening { ..evening, sightings: [] })
+}
+
+test "the diary lists the days that are left, and keeps a secret" {
+  var meetings = List.filled(6, Meeting { host: :aunt, companion: :bishop })
+  meetings[5] = Meeting { host: :quill, companion: :colonel, is_secret: true }
+  var week = Week(Evening(1), meetings)
+  for _ in 0..4 { _ = week.next_day() }
+  expect diary(week).lines()[2..] == [
+    "  Friday    Aunt Lavinia takes beef tea with the Bishop.",
+    "  Saturday  Miss Quill is dropping in on someone, and won't say who.",
+    "  Sunday    The Duchess draws up her list.",
+  ]
+}
+
+test "the fixed pages fit a terminal" {
+  expect (help() + company()).lines().all(line => line.size < 80)
+}

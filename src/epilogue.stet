@@ -1,0 +1,58 @@
+// Sunday's verdict, and at last the truth about who noticed what.
+import unicode
+import ./guests { Guest }
+import ./incidents { Incident }
+import ./opinions { Opinion }
+import ./prose { hanging, paragraph }
+import ./verdicts { Ending }
+import ./voices
+import ./weeks { Week }
+
+pub fn page(week: Week) -> Text {
+  var text = "THE VERDICT\n\n"
+  for guest in Guest.all {
+    answer =
+      voices.say(guest, if verdicts.is_friend(week.mind(guest)) { :invitation } else { :rejection })
+    text.add(hanging("  {guest.name.pad_end(10)}", "\"{answer}\""))
+  }
+
+  "{text}\n{paragraph(fate(verdicts.ending(week)))}\n{revelation(week)}"
+}
+
+table fate(ending: Ending) -> Str {
+  :triumph          => "A TRIUMPH. You are invited everywhere. By spring it is generally agreed that you behaved rather well, and young men are having their seams weakened on purpose."
+  :invited          => "YOU ARE INVITED AGAIN. The card is for the Midsummer Ball. There are people whom you must avoid, but it is a large room, and you have ordered the trousers in sailcloth."
+  :only_the_duchess => "NOT INVITED. The Duchess would have had you, but too many of the others say that they will not come if you do. She sends a brace of pheasants instead."
+  :only_the_county  => "NOT INVITED. Your friends speak up for you, and the Duchess waits for them to finish. On the night of the ball you can hear the band quite well from the lane."
+  :exile            => "NEVER INVITED AGAIN. You take a long lease on a small house in Boulogne, where they shake hands."
+}
+
+fn revelation(week: Week) -> Text {
+  grid = incident_grid(week.evening.chain, (guest, incident) => {
+    how_known(week.opinion(guest, incident))
+  })
+
+  "WHAT THEY ACTUALLY NOTICED\n\n{grid}\n{paragraph("\"you!\" marks what they first learned from your own pen, and * what they never forgave.")}"
+}
+
+fn how_known(opinion: Opinion) -> Text {
+  source = match opinion.source {
+    none => "-"
+    some(:witnessed(:plain)) => "saw"
+    some(:witnessed(:glimpse)) => "glimpsed"
+    some(:told(_)) => "was told"
+    some(:read) => "you!"
+  }
+
+  "{source}{if opinion.is_resented() { "*" } else { "" }}"
+}
+
+// A row for each incident, and a column for each guest.
+pub fn incident_grid(chain: [Incident], cell: fn(Guest, Incident) -> Text) -> Text {
+  var rows: List<List<Text>> = [[""] + Guest.all.map(guest => "{guest.name.pad_end(9)}")]
+  for incident in chain {
+    rows.push(["  {incident.name}"] + Guest.all.map(guest => cell(guest, incident)))
+  }
+
+  unicode.format_table(rows, []).lines().map(line => "{line.trim_end()}\n").join("")
+}

@@ -23,7 +23,7 @@ pub fn disaster(evening: Evening) -> Text {
   page
 }
 
-fn recollection(memory: Recollection) -> Text {
+pub fn recollection(memory: Recollection) -> Text {
   place = memory.place?.title else "goodness knows where"
   "{capitalized(memory.guest.title)}, {place}, {behavior(memory)} the {memory.incident.name}."
 }

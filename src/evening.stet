@@ -1,6 +1,6 @@
 // What happened at the reception, who noticed it, and the little that the player remembers of that.
 import random
-import ./guests { Guest }
+import ./guests { Guest, guest_count }
 import ./incidents { Incident, Place }
 
 // Someone who only glimpsed an incident can still be told a story about how it happened.
@@ -10,28 +10,27 @@ pub data Sighting { guest: Guest, incident: Incident, view: View }
 // What the player remembers of one guest. It's always true, and never the whole truth.
 pub data Recollection { guest: Guest, place: Place?, incident: Incident, did_notice: Bool }
 
-pub data Evening {
-  chain: List<Incident>,
-  sightings: List<Sighting>,
-  recollections: List<Recollection>,
-}
+// One for each guest, in order.
+type Recollections = List<Recollection> where it.size == guest_count
+
+pub data Evening { chain: List<Incident>, sightings: List<Sighting>, recollections: Recollections }
 
 pub fn Evening.new(seed: Int) -> Evening {
   var rng = random.new(seed)
   chain = draw_chain(edit rng)
   unplaced = pick(edit rng, Guest.all)
-  var evening = Evening { chain: copy chain, sightings: [], recollections: [] }
+  var sightings = List<Sighting>(), recollections = List<Recollection>()
   for guest in Guest.all {
     place = if guest == :duchess { Place.dais } else { pick(edit rng, Place.all) }
     for incident in chain {
       if draw_view(edit rng, guest, place, incident) is some(view) {
-        evening.sightings.push(Sighting { guest, incident, view })
+        sightings.push(Sighting { guest, incident, view })
       }
     }
 
     recalled = pick(edit rng, chain)
-    did_notice = evening.view(guest, recalled) is not none
-    evening.recollections.push(Recollection {
+    did_notice = sightings.any(seen => seen.guest == guest and seen.incident == recalled)
+    recollections.push(Recollection {
       guest,
       place: if guest == unplaced and guest != :duchess { none } else { place },
       incident: recalled,
@@ -39,7 +38,7 @@ pub fn Evening.new(seed: Int) -> Evening {
     })
   }
 
-  evening
+  Evening { chain, sightings, recollections }
 }
 
 pub fn Evening.view(self, guest: Guest, incident: Incident) -> View? {

@@ -1,6 +1,6 @@
 // Helpers for writing an evening and a letter out by hand.
 import ./calendar { Meeting, verdict_day }
-import ./evening { Evening, Sighting, View }
+import ./evening { Evening, Recollection, Sighting, View }
 import ./guests { Guest }
 import ./incidents { Incident }
 import ./letters { Gesture, Sentence }
@@ -10,7 +10,10 @@ pub fn evening_where(seen: [(Guest, Incident, View)]) -> Evening {
   Evening {
     chain: [:trousers, :bust, :trifle, :pug, :hat, :harp],
     sightings: seen.map(((guest, incident, view)) => Sighting { guest, incident, view }),
-    recollections: [],
+    recollections: Guest.all.map(guest => {
+      did_notice = seen.any(((witness, incident, _)) => witness == guest and incident == :trousers)
+      Recollection { guest, place: none, incident: :trousers, did_notice }
+    }),
   }
 }
 

@@ -1,7 +1,7 @@
 // Turns sentences into lines that fit a terminal.
 import unicode/wrapping
 
-const page_width = 78
+pub const page_width = 78
 
 // Wraps the text, and ends every line with a line feed. `lead` starts the first line, and the other
 // lines are indented to match it.

@@ -1,0 +1,190 @@
+// One sitting of the game: takes each line that the player types, and returns what to print.
+import ./briefing
+import ./calendar { day_name }
+import ./commands { Command, Mistake }
+import ./epilogue
+import ./guests { Guest }
+import ./letters { Sentence }
+import ./prose { hanging, paragraph }
+import ./replies
+import ./weeks { Refusal, Week }
+
+data Draft { reader: Guest, sentences: List<Sentence> = [] }
+
+pub type Game { seed: Int, week: Week, draft: Draft? = none, has_quit: Bool = false }
+
+// Why a command can't be carried out at the writing desk.
+type Hitch = no_draft | unfinished(Guest) | nothing_to_undo | said_already
+
+const ruled_line = "-".repeat(prose.page_width)
+
+pub fn Game.new(seed: Int) -> Game { Game { seed, week: Week.of_seed(seed) } }
+
+pub fn Game.is_finished(self) -> Bool { @has_quit or @week.is_over() }
+
+pub fn Game.opening(self) -> Text {
+  pages = [
+    "APOLOGIES TO THE DUCHESS (evening {@seed})\n",
+    paragraph(
+      "You are Augustus Pym, and you have until Sunday to be forgiven. You know exactly what you did at the reception. You do not know how much of it anybody noticed."
+    ),
+    briefing.disaster(@week.evening),
+    briefing.company(),
+    briefing.diary(@week),
+    "{@heading()}\n{@agenda()}",
+    paragraph(
+      "Try \"write colonel\", then \"admit trousers\", then \"send\". Type \"help\" first if you would like to know the etiquette."
+    ),
+  ]
+
+  pages.join("\n")
+}
+
+// A line that's refused changes nothing.
+pub fn Game.respond(edit self, line: Str) -> Text {
+  require not @is_finished()
+
+  @obey(commands.parse(line)) catch e {
+    paragraph(match e {
+      Mistake(mistake) => mistake_text(mistake)
+      Hitch(hitch) => hitch_text(hitch)
+      Refusal(refusal) => refusal_text(refusal)
+    })
+  }
+}
+
+fn Game.obey(edit self, command: Command) -> Text {
+  match command {
+    :write(reader) => @begin(reader)
+    :add(sentences) => @add(sentences)
+    :plain(:undo) => @undo()
+    :plain(:read) => {
+      draft = @draft else fail Hitch.no_draft
+      letters.letter_text(draft.sentences, draft.reader)
+    }
+    :plain(:send) => @send()
+    :plain(:burn) => {
+      _ = @draft.take() else fail Hitch.no_draft
+      "It burns beautifully.\n"
+    }
+    :plain(:wait) => @wait()
+    :plain(:story) => briefing.disaster(@week.evening)
+    :plain(:guests) => briefing.company()
+    :plain(:diary) => briefing.diary(@week)
+    :plain(:help) => briefing.help()
+    :plain(:quit) => {
+      @has_quit = true
+      "You lay down your pen, and look up the boats to Boulogne.\n"
+    }
+  }
+}
+
+// A blank sheet can be dropped without asking.
+fn Game.check_desk_is_clear(self) {
+  if @draft is some(draft) and not draft.sentences.is_empty() {
+    fail Hitch.unfinished(draft.reader)
+  }
+}
+
+fn Game.begin(edit self, reader: Guest) -> Text {
+  @check_desk_is_clear()
+  if @week.refusal(reader, []) is some(reason) { fail reason }
+  @draft = Draft { reader }
+  memory = briefing.recollection(@week.evening.recollections[Int(reader)])
+  incidents = @week.evening.chain.map(incident => incident.name).join(", ")
+  paragraph("You take a fresh sheet. {memory}\nOn your conscience: {incidents}.")
+}
+
+fn Game.add(edit self, sentences: [Sentence]) -> Text {
+  edit draft = @draft else fail Hitch.no_draft
+  if sentences.any(sentence => draft.sentences.has(sentence)) { fail Hitch.said_already }
+  if @week.refusal(draft.reader, draft.sentences + sentences) is some(reason) { fail reason }
+  draft.sentences.extend(sentences)
+  sentences.map(sentence => quoted(sentence, draft.reader)).join("")
+}
+
+fn quoted(sentence: Sentence, reader: Guest) -> Text {
+  hanging("  ", "\"{letters.sentence_text(sentence, reader)}\"")
+}
+
+fn Game.undo(edit self) -> Text {
+  edit draft = @draft else fail Hitch.no_draft
+  struck = draft.sentences.pop() else fail Hitch.nothing_to_undo
+  "You strike out:\n{quoted(struck, draft.reader)}"
+}
+
+fn Game.send(edit self) -> Text {
+  draft = @draft else fail Hitch.no_draft
+  @week.post(draft.reader, draft.sentences)
+  letter = letters.letter_text(draft.sentences, draft.reader)
+  expected = day_name(@week.reply_day(draft.reader))
+  @draft = none
+  "{letter}\nYour man runs round with it. Expect an answer on {expected}.\n{@means()}"
+}
+
+fn Game.wait(edit self) -> Text {
+  @check_desk_is_clear()
+  @draft = none
+  post = @week.next_day()
+  var pages: List<Text> = [@heading()]
+  if post.is_empty() { pages.push("Nothing in the post but a tailor's circular.\n") }
+  for mail in post {
+    pages.push("From {mail.mind.guest.title}:\n\n{replies.mail_text(mail)}\n{ruled_line}\n")
+  }
+
+  pages.push(if @week.is_over() { epilogue.page(@week) } else { @agenda() })
+  pages.join("\n")
+}
+
+fn Game.heading(self) -> Text {
+  "{"=== {day_name(@week.day).upper_ascii()} ".pad_end(prose.page_width, '=')}\n"
+}
+
+fn Game.agenda(self) -> Text {
+  var text = paragraph("This afternoon: {briefing.engagement(@week.diary[@week.day])}")
+  awaited = Guest.all.filter(guest => @week.is_awaiting(guest)).map(guest => "{guest.title}")
+  if not awaited.is_empty() {
+    text.add(paragraph("You are waiting to hear from {prose.listed(awaited)}."))
+  }
+
+  if @week.day == calendar.verdict_day - 1 { text.add("It is the last day for letters.\n") }
+  text + @means()
+}
+
+fn Game.means(self) -> Text {
+  left = @week.letters_left()
+  if left == 0 {
+    return "That is all that he will carry today. Type \"wait\" for the morning.\n"
+  }
+
+  "You have {@week.purse.with_noun("guinea", "guineas")}, and may send {left.with_noun("letter", "letters")} today.\n"
+}
+
+fn mistake_text(mistake: Mistake) -> Text {
+  match mistake {
+    :unknown_word(word) =>
+      "\"{word}\" is not in your Complete Letter-Writer. Type \"help\" for what is."
+    :usage(usage) => "The correct form is: {usage}"
+  }
+}
+
+fn hitch_text(hitch: Hitch) -> Text {
+  match hitch {
+    :no_draft => "You have no letter in hand. Begin one with, say, \"write duchess\"."
+    :unfinished(reader) =>
+      "Your letter to {reader.title} is still on the desk. Either \"send\" it or \"burn\" it."
+    :nothing_to_undo => "The page is blank already."
+    :said_already => "The letter says that already."
+  }
+}
+
+fn refusal_text(refusal: Refusal) -> Text {
+  match refusal {
+    :week_over => "It is too late for letters."
+    :no_more_today => "Your man will carry no more today. Type \"wait\" for the morning."
+    :awaiting_reply => "One cannot write again before one has been answered."
+    :too_costly => "You haven't the guineas for that."
+    :never_happened(incident) =>
+      "Nothing happened to any {incident.name}. Let us not add to the list."
+  }
+}

@@ -96,6 +96,7 @@ pub fn help() -> Text {
       undo, read, send, burn      take back a sentence, or deal with the letter
       wait                        go on to the next morning's post
       story, guests, diary        what happened, who they are, and who meets whom
+      notes                       what their letters have told you
       help, quit
     """
   "{commands}\n\nETIQUETTE\n\n{etiquette.map(rule => hanging("  * ", rule)).join("")}"

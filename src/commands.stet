@@ -8,7 +8,7 @@ import ./letters { Excuse, Gesture, Sentence }
 pub type Command = write(Guest) | add(List<Sentence>) | plain(Action)
 
 // The commands that are a single word.
-pub type Action = undo | read | send | burn | wait | story | guests | diary | help | quit
+pub type Action = undo | read | send | burn | wait | story | guests | diary | notes | help | quit
 
 pub type Mistake = unknown_word(Text) | usage(Text)
 

@@ -5,13 +5,20 @@ import ./commands { Command, Mistake }
 import ./epilogue
 import ./guests { Guest }
 import ./letters { Sentence }
+import ./notebook { Notebook }
 import ./prose { hanging, paragraph }
 import ./replies
 import ./weeks { Refusal, Week }
 
 data Draft { reader: Guest, sentences: List<Sentence> = [] }
 
-pub type Game { seed: Int, week: Week, draft: Draft? = none, has_quit: Bool = false }
+pub type Game {
+  seed: Int,
+  week: Week,
+  notebook: Notebook = Notebook(),
+  draft: Draft? = none,
+  has_quit: Bool = false,
+}
 
 // Why a command can't be carried out at the writing desk.
 type Hitch = no_draft | unfinished(Guest) | nothing_to_undo | said_already
@@ -71,6 +78,7 @@ fn Game.obey(edit self, command: Command) -> Text {
     :plain(:story) => briefing.disaster(@week.evening)
     :plain(:guests) => briefing.company()
     :plain(:diary) => briefing.diary(@week)
+    :plain(:notes) => @notebook.page(@week.evening.chain)
     :plain(:help) => briefing.help()
     :plain(:quit) => {
       @has_quit = true
@@ -90,7 +98,8 @@ fn Game.begin(edit self, reader: Guest) -> Text {
   @check_desk_is_clear()
   if @week.refusal(reader, []) is some(reason) { fail reason }
   @draft = Draft { reader }
-  memory = briefing.recollection(@week.evening.recollections[Int(reader)])
+  memory =
+    @notebook.reminder(reader) else briefing.recollection(@week.evening.recollections[Int(reader)])
   incidents = @week.evening.chain.map(incident => incident.name).join(", ")
   paragraph("You take a fresh sheet. {memory}\nOn your conscience: {incidents}.")
 }
@@ -129,6 +138,7 @@ fn Game.wait(edit self) -> Text {
   var pages: List<Text> = [@heading()]
   if post.is_empty() { pages.push("Nothing in the post but a tailor's circular.\n") }
   for mail in post {
+    @notebook.record(mail)
     pages.push("From {mail.mind.guest.title}:\n\n{replies.mail_text(mail)}\n{ruled_line}\n")
   }
 

@@ -1,4 +1,5 @@
 import ./commands { Action }
+import ./evening { View }
 import ./fixtures { week_where }
 import ./incidents { Incident }
 import ./letters { Excuse }
@@ -85,4 +86,31 @@ test "every line is answered, and the week can always be finished" (seed: Int, s
   }
 
   expect game.is_finished()
+}
+
+test "the notes show what the post has said, and nothing sooner" {
+  seen: List<(Guest, Incident, View)> = [
+    (:aunt, :pug, :plain),
+    (:aunt, :hat, :glimpse),
+    (:aunt, :harp, :plain),
+  ]
+  var game = Game { seed: 0, week: week_where(seen, :aunt, :quill) }
+  blank = game.respond("notes")
+  _ = game.type_in([
+    "write aunt", "admit pug", "excuse hat wasp", "blame quill bust", "send", "wait",
+  ])
+  expect game.respond("notes") == blank  // Miss Quill has complained, but the reply isn't due.
+  _ = game.respond("wait")
+  rows = game.respond("notes").lines().map(line => line.words().list().join(" "))
+  expect rows[3..9] == [
+    "trousers ? ? ? - ?",
+    "bust ? ? ? ! ?",
+    "trifle ? ? ? - ?",
+    "pug ? ? ? !! ?",
+    "hat ? ? ? (wasp) ?",
+    "harp ? ? ? !!! ?",
+  ]
+
+  expect game.type_in(["write aunt"])
+    .contains("Aunt Lavinia was furious. Unforgiven: bust !, pug !! (admitted), harp !!!")
 }

@@ -1,0 +1,58 @@
+// What the player has gathered from the post. It's given nothing else, so it can't leak a secret.
+import ./epilogue
+import ./guests { Guest }
+import ./incidents { Incident }
+import ./minds { Mind }
+import ./opinions { Opinion }
+import ./prose { paragraph }
+import ./verdicts
+import ./weeks { Mail }
+
+const key = "Each ! is a measure of resentment. A sentence that works removes two, or three if it flatters, and a guest will overlook one in all. A - is something that they didn't know of, and (wasp) is forgiven on that excuse."
+
+pub type Notebook { last_heard: Map<Guest, Mind> = Map() }
+
+pub fn Notebook.new() -> Notebook { Notebook {} }
+
+// A guest's first reply shows all that they know, and later post shows each change. A note from
+// someone who has never replied shows too little to record.
+pub fn Notebook.record(edit self, mail: Mail) {
+  guest = mail.mind.guest
+  if mail.reply is not none or @last_heard.has(guest) { @last_heard[guest] = mail.mind }
+}
+
+pub fn Notebook.page(self, chain: [Incident]) -> Text {
+  grid = epilogue.incident_grid(chain, (guest, incident) => {
+    if @last_heard.get(guest) is some(mind) { entry(mind.opinion(incident)) } else { "?" }
+  })
+
+  moods = @last_heard.map((_, mind) => mood_text(mind)).join(" ")
+  footnotes = "{key}\n\n{moods}"
+  "YOUR NOTES, FROM THEIR LAST LETTERS\n\n{grid}\n{paragraph(footnotes.trim_end())}"
+}
+
+// What's still open between the player and one guest, for when they begin another letter.
+pub fn Notebook.reminder(self, guest: Guest) -> Text? {
+  mind = try @last_heard.get(guest)
+  var grievances = List<Text>()
+  for incident in Incident.all {
+    opinion = mind.opinion(incident)
+    if not opinion.is_resented() { continue }
+    admitted = if opinion.is_admitted { " (admitted)" } else { "" }
+    grievances.push("{incident.name} {entry(opinion)}{admitted}")
+  }
+
+  if grievances.is_empty() { return mood_text(mind) }
+  "{mood_text(mind)} Unforgiven: {grievances.join(", ")}"
+}
+
+fn entry(opinion: Opinion) -> Text {
+  if opinion.is_resented() { return "!".repeat(opinion.grudge) }
+  if not opinion.is_known() { return "-" }
+  if opinion.story is :believed(excuse) { "({excuse.name})" } else { "forgiven" }
+}
+
+fn mood_text(mind: Mind) -> Text {
+  mood = if mind.is_slandered() { "lost to you for good" } else { verdicts.mood(mind).name }
+  "{prose.capitalized(mind.guest.title)} was {mood}."
+}

@@ -57,7 +57,7 @@ pub fn company() -> Text {
 table portrait(guest: Guest) -> Str {
   :duchess => "The Duchess of Wexcombe, who has no weaknesses, and takes the trousers personally."
   :colonel => "Colonel Thrupp, who respects anyone who has been shot."
-  :bishop  => "The Bishop, who is short-sighted, and keeps bees against their enemies."
+  :bishop  => "The Bishop, who is short-sighted, and keeps bees, whose enemies he cannot love."
   :aunt    => "Aunt Lavinia, who has been dying since 1868, and loves a symptom."
   :quill   => "Miss Quill, who misses very little, and writes of nothing but the heart."
 }

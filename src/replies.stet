@@ -14,18 +14,15 @@ pub fn mail_text(mail: Mail) -> Text {
   if mail.reply is some(reply) {
     paragraphs.append(reply_paragraphs(reply))
     paragraphs.push("{closing(reply.after)}\n{voices.signature(guest)}")
-    for index, postscript in mail.postscripts {
-      paragraphs.push("{"P.".repeat(index + 1)}S. {postscript_text(guest, postscript, index)}")
+    for index, gossip in gossip_paragraphs(mail) {
+      paragraphs.push("{"P.".repeat(index + 1)}S. {gossip}")
     }
 
-    if not mail.postscripts.is_empty() and verdicts.mood(mail.mind) != verdicts.mood(reply.after) {
+    if verdicts.mood(mail.mind) != verdicts.mood(reply.after) {
       paragraphs.push("Disregard my compliments above. {closing(mail.mind)}")
     }
   } else {
-    for index, postscript in mail.postscripts {
-      paragraphs.push(postscript_text(guest, postscript, index))
-    }
-
+    paragraphs.append(gossip_paragraphs(mail))
     paragraphs.push("{closing(mail.mind)}\n{voices.signature(guest)}")
   }
 
@@ -146,20 +143,30 @@ fn closing(mind: Mind) -> Text {
   "{grievance}{say(mind.guest, cue)}"
 }
 
-// Only the first says that the two have met, since the rest would say it again.
-fn postscript_text(guest: Guest, postscript: Postscript, index: Size) -> Text {
-  informant = postscript.informant.title
-  who = if index == 0 {
-    "I have been comparing notes with {informant}, who"
-  } else {
-    "{capitalized(informant)} further"
+// A paragraph for each guest that the writer has met.
+fn gossip_paragraphs(mail: Mail) -> List<Text> {
+  guest = mail.mind.guest
+  var paragraphs = List<Text>()
+  for heard in mail.postscripts.chunks_by(postscript => postscript.informant) {
+    var lines: List<Text> = [say(guest, :compared_notes, other: heard[0].informant.title)]
+    for index, postscript in heard { lines.push(news_text(guest, postscript, index)) }
+    paragraphs.push(lines.join(" "))
   }
 
+  paragraphs
+}
+
+fn news_text(guest: Guest, postscript: Postscript, turn: Size) -> Text {
+  pronoun = if postscript.informant is :colonel | :bishop { "He" } else { "She" }
   match postscript.news {
-    :learned(incident) => "{who} tells me about {thing(guest, incident)}. {realization(incident, incident.owner == guest)}"
-    :slandered(incident) => "{who} says that you are blaming ME for {thing(guest, incident)}."
-    :exposed(incident, disproof) =>
-      "{who} {disproof_text(disproof, thing(guest, incident))} And I believed you!"
+    :learned(incident) => {
+      lead = if turn == 0 { "I now know about" } else { "I also learn of" }
+      "{lead} {thing(guest, incident)}. {realization(incident, incident.owner == guest)}"
+    }
+    :slandered(incident) => "It seems that you are blaming ME for {thing(guest, incident)}."
+    :exposed(incident, disproof) => {
+      "{pronoun} {disproof_text(disproof, thing(guest, incident))} {say(guest, :deceived, turn)}"
+    }
   }
 }
 

@@ -1,4 +1,5 @@
-import ./fixtures { letter_of, week_where }
+import ./calendar { Meeting }
+import ./fixtures { evening_where, letter_of, week_where }
 import ./letters { Gesture, Sentence }
 import ./weeks { Week }
 
@@ -24,7 +25,7 @@ test "a postscript takes back a forgiveness that rested on an exposed excuse" {
   paragraphs = unwrapped(week.next_day()[0])
   expect paragraphs[1].ends_with("Say no more.")
   expect paragraphs[3].starts_with(
-    "P.S. I have been comparing notes with Miss Quill, who had a plain view of the hat"
+    "P.S. Have been pooling intelligence with Miss Quill. She had a plain view of the hat"
   )
   expect paragraphs[4].ends_with("Advise you to keep to your own side of the High Street.")
 }
@@ -65,4 +66,21 @@ test "every letter gets one reply, whose words address every admission" (
   }
 
   expect unanswered.is_empty()
+}
+
+test "each meeting has a postscript of its own" {
+  var meetings = List.filled(6, Meeting { host: :duchess, companion: :quill })
+  meetings[0].companion = :bishop
+  seen = evening_where([(:bishop, :hat, :plain), (:quill, :pug, :plain), (:quill, :harp, :plain)])
+  var week = Week(seen, meetings)
+  week.post(:duchess, [])
+  for _ in 0..2 { _ = week.next_day() }
+  paragraphs = unwrapped(week.next_day()[0])
+  expect paragraphs[3].starts_with(
+    "P.S. I have had a conversation with the Bishop. I now know about the hat."
+  )
+  expect paragraphs[4].starts_with(
+    "P.P.S. I have had a conversation with Miss Quill. I now know about the pug."
+  )
+  expect paragraphs[4].contains("I also learn of the harp.")
 }

@@ -21,6 +21,8 @@ pub type Cue =
   | rankles
   | unforgiven
   | omission
+  | compared_notes
+  | deceived
   | warm
   | civil
   | cold
@@ -75,6 +77,8 @@ table duchess(cue: Cue) -> List<Text> {
   :rankles        => ["I have very nearly overlooked it.", "A slight chill remains."]
   :unforgiven     => ["It is not forgiven.", "I continue to think of it, at meals."]
   :omission       => ["I have turned your letter over, in case there was something on the back about %. There was not."]
+  :compared_notes => ["I have had a conversation with #."]
+  :deceived       => ["I am not accustomed to being taken in.", "I withdraw whatever I said."]
   :warm           => ["I find that I have nothing against you. It is an unfamiliar sensation."]
   :civil          => ["I have known worse young men. I married one."]
   :cold           => ["Should you call, I expect to be out."]
@@ -101,6 +105,8 @@ table colonel(cue: Cue) -> List<Text> {
   :rankles        => ["Still twinges in wet weather.", "Nearly over it."]
   :unforgiven     => ["Not forgiven, mind.", "Hostilities continue."]
   :omission       => ["Not a word about %, I notice. We had a name for that in the regiment."]
+  :compared_notes => ["Have been pooling intelligence with #."]
+  :deceived       => ["Swallowed it whole, damn you.", "Call that a forged dispatch."]
   :warm           => ["You're a sound fellow, from the waist up."]
   :civil          => ["You'll do. Just."]
   :cold           => ["Advise you to keep to your own side of the High Street."]
@@ -127,6 +133,8 @@ table bishop(cue: Cue) -> List<Text> {
   :rankles        => ["I have forgiven all but a mustard seed of it.", "I am within one prayer of forgetting it."]
   :unforgiven     => ["I have tried to forgive it, and been unsuccessful.", "The other cheek is not yet available."]
   :omission       => ["There are also sins of omission. I am thinking of %."]
+  :compared_notes => ["I have been comparing notes with #, purely pastorally."]
+  :deceived       => ["And I had put it in a sermon.", "My faith is shaken."]
   :warm           => ["You are a lamb restored to the fold, and I shall have the fold strengthened."]
   :civil          => ["I think of you with very nearly Christian feelings."]
   :cold           => ["You may find Sunday's sermon rather personal."]
@@ -153,6 +161,8 @@ table aunt(cue: Cue) -> List<Text> {
   :rankles        => ["I get only the smallest palpitation from it now.", "I am almost over it."]
   :unforgiven     => ["I shall take it to my grave, shortly.", "It has gone to my chest, and there it stays."]
   :omission       => ["And nothing about %! I suppose you think I shall not last long enough to mind."]
+  :compared_notes => ["I have had # at my bedside, talking."]
+  :deceived       => ["And I told the doctor all about it!", "Oh, Augustus."]
   :warm           => ["You are back in the will. Wear a vest."]
   :civil          => ["You are in the will, in pencil."]
   :cold           => ["I have asked my solicitor to luncheon."]
@@ -179,6 +189,8 @@ table quill(cue: Cue) -> List<Text> {
   :rankles        => ["One tiny thorn remains.", "It is down to a couplet's worth of pain."]
   :unforgiven     => ["The wound gapes yet.", "I cannot forgive it. I have got a whole canto out of it."]
   :omission       => ["But you have cut the best scene! Where is the chapter on %?"]
+  :compared_notes => ["I have had the most delicious talk with #."]
+  :deceived       => ["And I wept real tears!", "So it was all fiction, and not even mine."]
   :warm           => ["I am thinking of dedicating something to you."]
   :civil          => ["You shall be a minor character, but a sympathetic one."]
   :cold           => ["I have been noticing how much rhymes with Pym. Dim. Grim."]

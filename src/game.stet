@@ -1,4 +1,5 @@
 // One sitting of the game: takes each line that the player types, and returns what to print.
+import ./asides { Asides }
 import ./briefing
 import ./calendar { day_name }
 import ./commands { Command, Mistake }
@@ -16,6 +17,7 @@ pub type Game {
   seed: Int,
   week: Week,
   notebook: Notebook = Notebook(),
+  asides: Asides = Asides(),
   draft: Draft? = none,
   has_quit: Bool = false,
 }
@@ -139,7 +141,8 @@ fn Game.wait(edit self) -> Text {
   if post.is_empty() { pages.push("Nothing in the post but a tailor's circular.\n") }
   for mail in post {
     @notebook.record(mail)
-    pages.push("From {mail.mind.guest.title}:\n\n{replies.mail_text(mail)}\n{ruled_line}\n")
+    letter = replies.mail_text(mail, edit @asides)
+    pages.push("From {mail.mind.guest.title}:\n\n{letter}\n{ruled_line}\n")
   }
 
   pages.push(if @week.is_over() { epilogue.page(@week) } else { @agenda() })

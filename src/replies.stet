@@ -1,4 +1,5 @@
 // Words the guests' letters.
+import ./asides { Asides }
 import ./guests { Guest }
 import ./incidents { Incident }
 import ./minds { Disproof, Mind, Remark }
@@ -8,13 +9,13 @@ import ./verdicts
 import ./voices { Cue, say }
 import ./weeks { Mail, Postscript, Reply }
 
-pub fn mail_text(mail: Mail) -> Text {
+pub fn mail_text(mail: Mail, edit asides: Asides) -> Text {
   guest = mail.mind.guest
   var paragraphs: List<Text> = [voices.greeting(guest)]
   if mail.reply is some(reply) {
-    paragraphs.append(reply_paragraphs(reply))
+    paragraphs.append(reply_paragraphs(reply, edit asides))
     paragraphs.push("{closing(reply.after)}\n{voices.signature(guest)}")
-    for index, gossip in gossip_paragraphs(mail) {
+    for index, gossip in gossip_paragraphs(mail, edit asides) {
       paragraphs.push("{"P.".repeat(index + 1)}S. {gossip}")
     }
 
@@ -22,7 +23,7 @@ pub fn mail_text(mail: Mail) -> Text {
       paragraphs.push("Disregard my compliments above. {closing(mail.mind)}")
     }
   } else {
-    paragraphs.append(gossip_paragraphs(mail))
+    paragraphs.append(gossip_paragraphs(mail, edit asides))
     paragraphs.push("{closing(mail.mind)}\n{voices.signature(guest)}")
   }
 
@@ -30,7 +31,7 @@ pub fn mail_text(mail: Mail) -> Text {
 }
 
 // One for each incident that the letter mentioned, and one for what it left out.
-fn reply_paragraphs(reply: Reply) -> List<Text> {
+fn reply_paragraphs(reply: Reply, edit asides: Asides) -> List<Text> {
   guest = reply.after.guest
   var paragraphs = List<Text>()
   for incident in Incident.all {
@@ -38,7 +39,7 @@ fn reply_paragraphs(reply: Reply) -> List<Text> {
     if remarks.is_empty() { continue }
 
     turn = reply.before.sentences.size + paragraphs.size
-    var lines: List<Text> = [opening(reply.before, incident, turn)]
+    var lines: List<Text> = [opening(reply.before, incident, turn, edit asides)]
     for remark in remarks.sorted_by(each_one => each_one.sentence.gesture != :admit) {
       lines.push(remark_text(guest, remark, turn))
     }
@@ -74,14 +75,13 @@ fn thing(writer: Guest, incident: Incident) -> Text {
 }
 
 // Names the incident, and says how the guest came to know of it.
-fn opening(before: Mind, incident: Incident, turn: Size) -> Text {
+fn opening(before: Mind, incident: Incident, turn: Size, edit asides: Asides) -> Text {
   guest = before.guest
   subject = thing(guest, incident)
   if minds.mentions(before.sentences, incident) { return "You return to {subject}." }
   match before.opinion(incident).source {
-    none | some(:read) =>
-      "{say(guest, :astonished, turn, subject)} {realization(incident, incident.owner == guest)}"
-    some(:witnessed(:plain)) => "{say(guest, :saw, turn, subject)} {detail(incident)}"
+    none | some(:read) => "{say(guest, :astonished, turn, subject)}{asides.of_learner(incident, incident.owner == guest)}"
+    some(:witnessed(:plain)) => "{say(guest, :saw, turn, subject)}{asides.of_witness(incident)}"
     some(:witnessed(:glimpse)) => say(guest, :glimpsed, turn, subject)
     some(:told(teller)) => say(guest, :was_told, turn, subject, teller.title)
   }
@@ -144,24 +144,24 @@ fn closing(mind: Mind) -> Text {
 }
 
 // A paragraph for each guest that the writer has met.
-fn gossip_paragraphs(mail: Mail) -> List<Text> {
+fn gossip_paragraphs(mail: Mail, edit asides: Asides) -> List<Text> {
   guest = mail.mind.guest
   var paragraphs = List<Text>()
   for heard in mail.postscripts.chunks_by(postscript => postscript.informant) {
     var lines: List<Text> = [say(guest, :compared_notes, other: heard[0].informant.title)]
-    for index, postscript in heard { lines.push(news_text(guest, postscript, index)) }
+    for index, postscript in heard { lines.push(news_text(guest, postscript, index, edit asides)) }
     paragraphs.push(lines.join(" "))
   }
 
   paragraphs
 }
 
-fn news_text(guest: Guest, postscript: Postscript, turn: Size) -> Text {
+fn news_text(guest: Guest, postscript: Postscript, turn: Size, edit asides: Asides) -> Text {
   pronoun = if postscript.informant is :colonel | :bishop { "He" } else { "She" }
   match postscript.news {
     :learned(incident) => {
       lead = if turn == 0 { "I now know about" } else { "I also learn of" }
-      "{lead} {thing(guest, incident)}. {realization(incident, incident.owner == guest)}"
+      "{lead} {thing(guest, incident)}.{asides.of_learner(incident, incident.owner == guest)}"
     }
     :slandered(incident) => "It seems that you are blaming ME for {thing(guest, incident)}."
     :exposed(incident, disproof) => {
@@ -178,44 +178,4 @@ fn disproof_text(disproof: Disproof, subject: Str) -> Text {
       "was told that you put {subject} down to {excuse.title}. We laid your letters side by side."
     :warning => "has already caught you fibbing about {subject}."
   }
-}
-
-// What stays with someone who had a plain view.
-table detail(incident: Incident) -> Str {
-  :trousers => "They were lavender underneath."
-  :bust     => "The nose was found in an ice bucket."
-  :train    => "It followed you like a faithful hound."
-  :trifle   => "You sank quite slowly."
-  :punch    => "It has taken the pattern off the carpet."
-  :pug      => "He tried to fight a sideboard."
-  :shawl    => "You knotted it at the hip."
-  :hat      => "You appeared to be trying it for size."
-  :orchid   => "You attempted to balance it back on."
-  :sonnets  => "They burned with a purple flame."
-  :harp     => "You came out striped."
-}
-
-// What dawns on someone who had missed it.
-table realization(incident: Incident, is_owner: Bool) -> Str {
-  :trousers | _     => "I had taken the noise for a chair."
-  :bust     | true  => "I had merely thought that he looked less disapproving."
-  :bust     | false => "That would explain what was in my drink."
-  :train    | true  => "I had put it down to moth, and spoken to a maid."
-  :train    | false => "I had supposed that they were being worn shorter."
-  :trifle   | true  => "Had two helpings afterwards."
-  :trifle   | false => "I ate some of that."
-  :punch    | true  => "Thought the men had drunk it. Was proud."
-  :punch    | false => "So that is what dissolved my shoes."
-  :pug      | true  => "I have had two specialists to him!"
-  :pug      | false => "I had thought that it was a tenor."
-  :shawl    | true  => "I have been wearing it in bed!"
-  :shawl    | false => "I had taken you for a visiting Scotsman."
-  :hat      | true  => "I have since confirmed forty children in it."
-  :hat      | false => "I had wondered why he went home with it round his neck."
-  :orchid   | true  => "I have been sitting up with the stalk."
-  :orchid   | false => "And I congratulated him on it as I left."
-  :sonnets  | true  => "I thought that a publisher had stolen them! I was so happy!"
-  :sonnets  | false => "I had wondered why we were spared the reading."
-  :harp     | true  => "I played it for an hour yesterday, and thought I had become modern."
-  :harp     | false => "I had thought it the best she ever played."
 }

@@ -4,7 +4,8 @@ import ./letters { Gesture, Sentence }
 import ./weeks { Week }
 
 fn unwrapped(mail: Mail) -> List<Text> {
-  mail_text(mail).trim().split_text("\n\n").map(block => block.replace("\n", " "))
+  var asides = Asides()
+  mail_text(mail, edit asides).trim().split_text("\n\n").map(block => block.replace("\n", " "))
 }
 
 test "a reply answers what was seen, what was news and what was left out" {

@@ -28,8 +28,11 @@ pub fn Evening.new(seed: Int) -> Evening {
       }
     }
 
-    recalled = pick(edit rng, chain)
-    did_notice = sightings.any(seen => seen.guest == guest and seen.incident == recalled)
+    // The player remembers something that couldn't be guessed from the place, if there is anything.
+    noticed = sightings.filter(seen => seen.guest == guest).map(seen => seen.incident)
+    surprises = chain.filter(incident => noticed.has(incident) != (incident.place == place))
+    recalled = pick(edit rng, if surprises.is_empty() { chain } else { surprises })
+    did_notice = noticed.has(recalled)
     recollections.push(Recollection {
       guest,
       place: if guest == unplaced and guest != :duchess { none } else { place },

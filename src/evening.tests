@@ -20,3 +20,14 @@ test "what the player remembers is true" (seed: Int) {
     }
   }
 }
+
+test "a recollection is only dull if the guest noticed just what was nearby" (seed: Int) {
+  evening = Evening(seed)
+  for memory in evening.recollections {
+    place = memory.place else continue
+    if memory.did_notice != (memory.incident.place == place) { continue }
+    for incident in evening.chain {
+      expect (evening.view(memory.guest, incident) is not none) == (incident.place == place)
+    }
+  }
+}

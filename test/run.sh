@@ -2,5 +2,34 @@
 # Plays the built program, $PROGRAM. It runs in an empty folder.
 set -eu
 
-"$PROGRAM" --seed 1 < /dev/null > out
-grep -q 'You bowed to the Duchess' out
+expect_text() {
+  grep -qF -- "$1" out || { echo "expected '$1', but the output ends: $(tail -n 30 out)"; exit 1; }
+}
+
+# A whole week, played to a win, in lines that fit a terminal.
+"$PROGRAM" --seed 7 < "$(dirname "$0")/winning-week.txt" > out
+expect_text 'YOU ARE INVITED AGAIN'
+expect_text 'WHAT THEY ACTUALLY NOTICED'
+if grep '.\{80\}' out; then echo 'those lines are too wide'; exit 1; fi
+
+# Each line is answered while the input is still open.
+mkfifo keys
+"$PROGRAM" < keys > out &
+exec 3> keys
+echo help >&3
+tries=0
+until grep -q ETIQUETTE out || [ "$tries" -ge 200 ]; do tries=$((tries + 1)); sleep 0.1; done
+expect_text ETIQUETTE
+exec 3>&-
+wait $!
+
+# A line of 9 MB, and then 100,000 lines.
+{
+  echo write aunt
+  printf 'admit'
+  yes ' trousers' | head -n 1000000 | tr -d '\n'
+  echo
+  yes read | head -n 100000
+  echo send
+} | "$PROGRAM" > out
+expect_text 'Your man runs round with it'

@@ -27,7 +27,14 @@ pub fn mood(mind: Mind) -> Mood {
   }
 }
 
-pub fn is_friend(mind: Mind) -> Bool { mood(mind) is :warm | :civil }
+pub fn is_friend(mind: Mind) -> Bool {
+  // Nobody turns you away without a grievance.
+  claim result
+    or mind.is_slandered()
+    or Incident.all.any(incident => mind.opinion(incident).is_resented())
+
+  mood(mind) is :warm | :civil
+}
 
 pub fn ending(week: Week) -> Ending {
   ending_for(Guest.all.filter(guest => is_friend(week.mind(guest))))

@@ -14,3 +14,26 @@
    that letter.
 4. I never spend a guinea that I don't have, and a letter that's refused costs me nothing.
 5. The game can be won by thought, and is seldom won by silence or by confessing everything.
+
+## Other rules
+- Resentment is counted in points. An incident costs 2, or 4 with the guest who owned the thing. The
+  Duchess counts the trousers as hers. First reading of it in your letter adds 1.
+- Each letter adds 1 to every resented incident that no letter to that guest has yet mentioned.
+- A sentence that works removes 2. A guest's favorite excuse, or blaming their enemy, removes 3. An
+  incident is forgiven at 0, and a guest invites you if their total is at most 1.
+- An admission works once for each incident. Amends cost one of your 4 guineas, and work again in a
+  later letter. They're paid even if the incident was already forgiven.
+- Each excuse and each scapegoat can be tried once on each guest, even if that try was wasted.
+- Within a letter, excuses are weighed first, then blame, admissions and amends.
+- An excuse is exposed if its reader had a plain view, or was given another for that incident. It's
+  also exposed when they meet a guest who had a plain view, believes another, or has found one out.
+  The incident goes back to at least its first cost, plus 1. It may then be admitted again, but not
+  excused.
+- Blame adds 1 with a guest who had a plain view, unless it falls on their enemy. Believed or not, it
+  is passed on. A guest who reads or hears that you blamed them never invites you.
+- At a meeting, guests pass on the incidents that they resent, or have heard someone blamed for.
+- Two letters may go each day, and none to a guest whose reply you're waiting for. A letter may be
+  empty. It's read at once, before that afternoon's meeting.
+- A reply takes 1 to 3 days, but comes by Sunday. Gossip that's heard meanwhile becomes a postscript.
+  Later gossip comes as a note. A guest who has had no letter writes only about being blamed.
+- A game isn't saved. The end of the input ends it, with exit code 0.

@@ -138,6 +138,11 @@ pub fn Week.post(edit self, reader: Guest, letter: [Sentence]) {
     }
   }
 
+  // No reply that's waiting is lost.
+  claim every guest: Guest {
+    if (old self).is_awaiting(guest) { identical(@desks[Int(guest)], (old @desks)[Int(guest)]) }
+  }
+
   if @refusal(reader, letter) is some(reason) { fail reason }
   @purse -= letters.cost(letter)
   @posted.push(Posted { reader, day: @day, letter })

@@ -40,7 +40,9 @@ fn follow_up(week: Week, heard: Mind) -> List<Sentence> {
       grudge -= 2
     }
 
-    can_excuse = opinion.story == :unexcused and not opinion.saw_plainly()
+    // A reply only says how good a view its writer had of what the player has brought up.
+    is_eyewitness = minds.mentions(heard.sentences, incident) and opinion.saw_plainly()
+    can_excuse = opinion.story == :unexcused and not is_eyewitness
     if grudge > 0 and can_excuse and (is_safe or week.day >= 4) and excuses.pop() is some(excuse) {
       letter.push(Sentence { incident, gesture: :excuse(excuse) })
       grudge -= 2

@@ -114,3 +114,13 @@ test "the notes show what the post has said, and nothing sooner" {
   expect game.type_in(["write aunt"])
     .contains("Aunt Lavinia was furious. Unforgiven: bust !, pug !! (admitted), harp !!!")
 }
+
+test "confessing everything at the last minute loses evening 9" {
+  everything = "admit trousers bust trifle shawl hat harp"
+  var game = Game(9)
+  _ = game.type_in(["wait", "wait", "wait", "wait"])
+  _ = game.type_in(["write quill", everything, "amends harp", "send", "wait"])
+  _ = game.type_in(["write colonel", everything, "amends trifle", "send"])
+  sunday = game.type_in(["write duchess", everything, "amends trousers bust", "send", "wait"])
+  expect sunday.contains("NOT INVITED")
+}

@@ -3,6 +3,8 @@ import ./evening { Recollection }
 import ./letters { Excuse, Sentence }
 import ./minds
 import ./weeks
+import ./calendar { Day }
+import /test/recipes { Letter, Slot, evening_count, wins }
 
 type Strategy = silence | confess_all | excuse_all | thoughtful
 
@@ -92,15 +94,67 @@ fn play(seed: Int, strategy: Strategy) -> Ending {
 }
 
 // How 200 different weeks end.
-fn endings(strategy: Strategy) -> List<Ending> { List.filled_by(200, seed => play(seed, strategy)) }
+fn endings(strategy: Strategy) -> List<Ending> {
+  List.filled_by(evening_count, seed => play(seed, strategy))
+}
+
+fn Strategy.wins(self) -> Int { endings(self).count(end => end is :triumph | :invited) }
 
 test "thoughtless strategies seldom win" {
   strategy = each(Strategy.silence, Strategy.confess_all, Strategy.excuse_all)
-  expect endings(strategy).count(end => end is :triumph | :invited) <= 4
+  expect strategy.wins() <= 4
 }
 
 test "a thoughtful player wins often, and meets every ending" {
   ends = endings(:thoughtful)
   expect 70 <= ends.count(end => end is :triumph | :invited) <= 150
   expect Ending.all.all(end => ends.has(end))
+}
+
+const monday = 0
+const friday = 4
+const saturday = 5
+
+// The reader's own thing, and for the Duchess the trousers too.
+table own_slots(guest: Guest) -> List<Slot> {
+  :duchess => [0, 1]
+  :colonel => [2]
+  :aunt    => [3]
+  :bishop  => [4]
+  :quill   => [5]
+}
+
+fn everything(day: Day, reader: Guest, amends: [Slot]) -> Letter {
+  var letter = Letter { day, reader, sentences: [] }
+  for slot in 0..6 { letter.sentences.push((slot, :admit)) }
+  for slot in amends { letter.sentences.push((slot, :amends)) }
+  letter
+}
+
+// Everything to two guests and the Duchess, at the end of the week.
+fn last_minute(first: Guest, second: Guest) -> List<Letter> {
+  [
+    everything(friday, first, own_slots(first)),
+    everything(saturday, second, own_slots(second)),
+    everything(saturday, :duchess, own_slots(:duchess)),
+  ]
+}
+
+test "confessing everything at the last minute seldom wins, whoever is chosen" {
+  others = Guest.all.filter(guest => guest != :duchess)
+  first = each(others)
+  second = each(others.filter(guest => guest != first))
+  rest = others.filter(guest => guest != first and guest != second)
+  on_monday = rest.map(guest => everything(monday, guest, []))
+  expect wins(last_minute(first, second)) <= 20
+  expect wins(on_monday + last_minute(first, second)) <= 20
+}
+
+test "confessing everything and adding blame wins less often than thought" {
+  var late = last_minute(:quill, :colonel)
+  late[0].sentences.push((0, :blame(:aunt)))
+  late[1].sentences.push((2, :blame(:bishop)))
+  late[2].sentences.extend([(2, :blame(:aunt)), (3, :blame(:bishop))])
+  on_monday = [Guest.aunt, :bishop].map(guest => everything(monday, guest, []))
+  expect wins(on_monday + late) < Strategy.thoughtful.wins()
 }

@@ -158,3 +158,23 @@ test "confessing everything and adding blame wins less often than thought" {
   on_monday = [Guest.aunt, :bishop].map(guest => everything(monday, guest, []))
   expect wins(on_monday + late) < Strategy.thoughtful.wins()
 }
+
+// Amends for the reader's own thing are the likeliest to win, so they're drawn often.
+type Guineas = own_thing | spread(Slots)
+type Slots = List<Slot> where it.size <= 4
+type Confessions = List<(Day, Guest, Guineas)> where it.size <= 12
+
+// A winning week needs three letters at least, so every week that's drawn begins with them.
+test "confessing everything seldom wins, whoever gets it, whenever, and wherever the guineas go" (
+  to_duchess: (Day, Guineas),
+  to_others: [(Day, Guest, Guineas); 2],
+  more: Confessions,
+) {
+  set_time_limit(120s)
+  confessions = [(to_duchess.0, Guest.duchess, to_duchess.1), to_others[0], to_others[1]]
+  recipe = (copy confessions[..] + more).map(((day, reader, guineas)) => {
+    everything(day, reader, if guineas is :spread(slots) { slots } else { own_slots(reader) })
+  })
+
+  expect wins(recipe) <= 20
+}

@@ -1,10 +1,7 @@
 # Notes
 
 ## Open questions
-- Is blaming someone an "excuse", whose exposure undoes forgiveness? Taken as no. When word of it
-  reaches the guest you blamed, that guest resents the slander, and what was forgiven stays forgiven.
-- Whose replies "decide whether you are ever invited again"? Taken as everyone's: you need the
-  Duchess, and two of the other four.
+None.
 
 ## Rules that must always hold
 1. A guest resents only what they witnessed, were told by a guest who knew, or read in my letters.
@@ -13,7 +10,10 @@
 3. Every letter that I send gets one reply before the verdict, and it addresses every admission in
    that letter.
 4. I never spend a guinea that I don't have, and a letter that's refused costs me nothing.
-5. The game can be won by thought, and is seldom won by silence or by confessing everything.
+5. The game can be won by thought. Of evenings 0 to 199, a player who reads the clues and the
+   replies wins 70 to 150, and meets every ending. Silence wins at most 4.
+6. A week that confesses all six in every letter wins at most 20 of those evenings, whichever guests
+   and days it picks, and wherever the guineas go.
 
 ## Other rules
 - Resentment is counted in points. An incident costs 2, or 4 with the guest who owned the thing. The
@@ -21,16 +21,21 @@
 - Each letter adds 1 to every resented incident that no letter to that guest has yet mentioned.
 - A sentence that works removes 2. A guest's favorite excuse, or blaming their enemy, removes 3. An
   incident is forgiven at 0, and a guest invites you if their total is at most 1.
+- The sixth incident that your letters mention to the Duchess is the last straw. No sentence about
+  it works, then or later, though amends are still paid and blame is still passed on. The other five
+  are treated as usual.
 - An admission works once for each incident. Amends cost one of your 4 guineas, and work again in a
   later letter. They're paid even if the incident was already forgiven.
 - Each excuse and each scapegoat can be tried once on each guest, even if that try was wasted.
-- Within a letter, excuses are weighed first, then blame, admissions and amends.
+- Within a letter, excuses are weighed first, then blame, admissions and amends. That order
+  also decides which incident is the sixth.
 - An excuse is exposed if its reader had a plain view, or was given another for that incident. It's
   also exposed when they meet a guest who had a plain view, believes another, or has found one out.
   The incident goes back to at least its first cost, plus 1. It may then be admitted again, but not
   excused.
 - Blame adds 1 with a guest who had a plain view, unless it falls on their enemy. Believed or not, it
-  is passed on. A guest who reads or hears that you blamed them never invites you.
+  is passed on. A guest who reads or hears that you blamed them never invites you. Blame isn't an
+  excuse, so its discovery takes back no forgiveness.
 - At a meeting, guests pass on the incidents that they resent, or have heard someone blamed for.
 - Two letters may go each day, and none to a guest whose reply you're waiting for. A letter may be
   empty. It's read at once, before that afternoon's meeting.

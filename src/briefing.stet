@@ -55,7 +55,7 @@ pub fn company() -> Text {
 
 // Each hints at the guest's favorite excuse.
 table portrait(guest: Guest) -> Str {
-  :duchess => "The Duchess of Wexcombe, who has no weaknesses, and takes the trousers personally."
+  :duchess => "The Duchess of Wexcombe, who has no weaknesses, takes the trousers personally, and draws the line at five calamities."
   :colonel => "Colonel Thrupp, who respects anyone who has been shot."
   :bishop  => "The Bishop, who is short-sighted, and keeps bees, whose enemies he cannot love."
   :aunt    => "Aunt Lavinia, who has been dying since 1868, and loves a symptom."
@@ -108,5 +108,6 @@ const etiquette: List<Text> = [
   "Each excuse and each scapegoat works once on each guest, and some flatter more than others. No excuse fools a guest who had a plain view.",
   "Guests who meet pass on whatever they haven't forgiven. An excuse is exposed if the other had a plain view, was given a different one, or has found you out.",
   "Blame gets repeated. If it reaches the scapegoat, you have lost them for good.",
+  "The Duchess can forgive five incidents, but never six. The sixth that your letters bring up with her is the last straw, and nothing mends it. So there must be one that she never hears of.",
   "By Sunday you need the Duchess, and two of the others. Each will overlook one slight rankle, and no more.",
 ]

@@ -124,3 +124,10 @@ test "confessing everything at the last minute loses evening 9" {
   sunday = game.type_in(["write duchess", everything, "amends trousers bust", "send", "wait"])
   expect sunday.contains("NOT INVITED")
 }
+
+test "the etiquette warns of the last straw, and the notes record it" {
+  var game = quiet_game()
+  expect game.type_in(["help"]).contains("The Duchess can forgive five incidents, but never six.")
+  _ = game.type_in(["write duchess", "admit trousers bust trifle pug hat harp", "send"])
+  expect game.type_in(["wait", "wait", "wait", "notes"]).contains("The Duchess was lost to you")
+}

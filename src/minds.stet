@@ -12,6 +12,9 @@ const flattering_relief: Points = 3
 // What a confession adds to an offense that the guest had missed.
 const shock = 1
 
+// How many incidents the Duchess will have brought up with her. It's one fewer than an evening has.
+const patience = 5
+
 pub data Accusation { incident: Incident, scapegoat: Guest }
 
 pub type Mind {
@@ -19,6 +22,7 @@ pub type Mind {
   opinions: [Opinion; incident_count],
   pub readonly sentences: List<Sentence> = [],  // Everything that the guest has read.
   pub readonly accusations: List<Accusation> = [],
+  subjects: List<Incident> = [],  // What those sentences were about, in order of first mention.
 }
   claim every method {
     @guest == old @guest and every incident: Incident {
@@ -36,6 +40,7 @@ pub type Reception =
   | contradicted  // The guest had been given another excuse.
   | distrusted    // An earlier excuse was exposed.
   | affronted     // It blamed its own reader.
+  | unheeded      // It was about the last straw.
 
 pub data Remark { sentence: Sentence, reception: Reception }
 pub data Reaction { remarks: List<Remark>, omissions: List<Incident> }
@@ -96,6 +101,11 @@ pub fn Mind.is_slandered(self) -> Bool {
   @accusations.any(accusation => accusation.scapegoat == @guest)
 }
 
+// The incident that was one too many, and that nothing will mend.
+pub fn Mind.last_straw(self) -> Incident? {
+  if @guest == :duchess { @subjects.get(patience) } else { none }
+}
+
 pub fn Mind.read_letter(edit self, letter: [Sentence]) -> Reaction {
   // Every sentence is answered.
   claim every sentence in letter { result.remarks.any(remark => remark.sentence == sentence) }
@@ -138,9 +148,12 @@ fn Mind.read_sentence(edit self, sentence: Sentence, is_settled: Bool) -> Recept
   incident = sentence.incident
   is_stale = @sentences.any(earlier => earlier.gesture == sentence.gesture)
   @sentences.push(sentence)
+  @subjects.push_unique(incident)
+  is_last_straw = @last_straw() == incident
   edit opinion = @opinions[Int(incident)]
   opinion.learn(:read, offense(@guest, incident) + shock)
   match sentence.gesture {
+    :excuse(_) | :admit | :amends if is_last_straw => :unheeded
     :excuse(excuse) => weigh_excuse(edit opinion, @guest, incident, excuse, is_stale)
     :blame(scapegoat) if scapegoat == @guest => {
       @accusations.push_unique(Accusation { incident, scapegoat })
@@ -149,6 +162,7 @@ fn Mind.read_sentence(edit self, sentence: Sentence, is_settled: Bool) -> Recept
     _ if is_settled => :needless
     :blame(scapegoat) => {
       @accusations.push_unique(Accusation { incident, scapegoat })
+      if is_last_straw { return :unheeded }
       weigh_blame(edit opinion, scapegoat == enemy(@guest), is_stale)
     }
     :admit if opinion.is_admitted => :repeated

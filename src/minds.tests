@@ -125,3 +125,33 @@ test "an accusation travels until it reaches the scapegoat, who takes back no fo
   expect bishop.listen_to(colonel) == []
   expect bishop.is_slandered() and bishop.opinion(:pug).is_forgiven()
 }
+
+const five_admissions: List<(Incident, Gesture)> = [
+  (:trousers, :admit),
+  (:bust, :admit),
+  (:trifle, :admit),
+  (:pug, :admit),
+  (:hat, :admit),
+]
+
+test "nothing mends the sixth incident that's brought up with the Duchess" {
+  var duchess = witness(:duchess, [(:hat, :glimpse), (:harp, :glimpse)])
+  _ = duchess.receive(five_admissions)
+  expect duchess.last_straw() is none and duchess.opinion(:harp).grudge == 3
+  gesture = each(Gesture.admit, Gesture.amends, Gesture.excuse(:wasp), Gesture.blame(:quill))
+  for _ in 0..2 { expect duchess.receive([(:harp, gesture)]) == [:unheeded] }
+  expect duchess.last_straw() == :harp and duchess.opinion(:harp).grudge == 3
+  expect duchess.accusations.is_empty() == (gesture != :blame(:quill))
+
+  // The other five are as they were.
+  expect duchess.opinion(:hat).is_forgiven()
+  expect duchess.receive([(:bust, :amends)]) == [:accepted]
+}
+
+test "only the Duchess has a last straw" {
+  guest = each(Guest.all)
+  var mind = witness(guest, [])
+  receptions = mind.receive(five_admissions + [(:harp, :admit)])
+  expect receptions[..5].all(reception => reception == :accepted)
+  expect receptions[5] == if guest == :duchess { :unheeded } else { :accepted }
+}

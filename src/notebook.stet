@@ -53,6 +53,7 @@ fn entry(opinion: Opinion) -> Text {
 }
 
 fn mood_text(mind: Mind) -> Text {
-  mood = if mind.is_slandered() { "lost to you for good" } else { verdicts.mood(mind).name }
+  is_lost = mind.is_slandered() or mind.last_straw() is not none
+  mood = if is_lost { "lost to you for good" } else { verdicts.mood(mind).name }
   "{prose.capitalized(mind.guest.title)} was {mood}."
 }

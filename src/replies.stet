@@ -45,7 +45,9 @@ fn reply_paragraphs(reply: Reply, edit asides: Asides) -> List<Text> {
     }
 
     after = reply.after.opinion(incident)
-    if not (reply.before.opinion(incident).is_forgiven() and after.is_forgiven()) {
+    if reply.after.last_straw() == incident {
+      lines.push(voices.last_straw)
+    } else if not (reply.before.opinion(incident).is_forgiven() and after.is_forgiven()) {
       lines.push(say(guest, standing(after), turn))
     }
 
@@ -88,6 +90,7 @@ fn opening(before: Mind, incident: Incident, turn: Size, edit asides: Asides) ->
 }
 
 fn remark_text(guest: Guest, remark: Remark, turn: Size) -> Text {
+  if remark.reception == :unheeded { return voices.unheeded(remark.sentence.gesture) }
   match remark.sentence.gesture {
     :admit => match remark.reception {
       :needless => "You confess it, but it is already forgiven."

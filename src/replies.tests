@@ -31,6 +31,17 @@ test "a postscript takes back a forgiveness that rested on an exposed excuse" {
   expect paragraphs[4].ends_with("Advise you to keep to your own side of the High Street.")
 }
 
+test "the Duchess answers each sentence about the last straw, and says why it's no use" {
+  var week = week_where([(:duchess, :harp, :glimpse)], :aunt, :quill)
+  admissions = week.evening.chain.map(incident => Sentence { incident, gesture: :admit })
+  week.post(:duchess, admissions + letter_of([(:harp, :amends)]))
+  for _ in 0..2 { _ = week.next_day() }
+  paragraphs = unwrapped(week.next_day()[0])
+  expect paragraphs[6]
+    == "I had been endeavouring not to have noticed the harp. You confess it, I see. Your guinea has gone to the under-footman. That makes six, Mr Pym. Five may be regarded as a misfortune; six is a career. It is the last straw, and nothing that you write will mend it."
+  expect paragraphs.count(text => text.contains("last straw")) == 1
+}
+
 // Whether a paragraph names the incident, and answers a confession.
 fn addresses(paragraph_text: Str, guest: Guest, incident: Incident) -> Bool {
   answers = List.filled_by(3, turn => say(guest, :admitted, turn))

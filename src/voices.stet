@@ -1,6 +1,7 @@
 // How each guest puts things. In a line, % stands for the incident, as in "my trifle", and # for a
 // person or an excuse. Lines that come up often have several wordings.
 import ./guests { Guest }
+import ./letters { Gesture }
 import ./prose { capitalized }
 
 pub type Cue =
@@ -86,6 +87,16 @@ table duchess(cue: Cue) -> List<Text> {
   :invitation     => ["I should not object to seeing you again. You may nod."]
   :rejection      => ["Her Grace directs me to say that she knows no one of that name."]
 }
+
+// Only the Duchess has a last straw. She dismisses each sentence about it, and then says why.
+pub table unheeded(gesture: Gesture) -> Str {
+  :admit     => "You confess it, I see."
+  :excuse(_) => "I have not read the excuse."
+  :blame(_)  => "It is of no interest who jogged you."
+  :amends    => "Your guinea has gone to the under-footman."
+}
+
+pub const last_straw = "That makes six, Mr Pym. Five may be regarded as a misfortune; six is a career. It is the last straw, and nothing that you write will mend it."
 
 table colonel(cue: Cue) -> List<Text> {
   :astonished     => ["What's this about %? First I've heard of it!", "Good God, man. No intelligence had reached me of %.", "Choked on my kipper when I got to %."]

@@ -178,3 +178,7 @@ test "confessing everything seldom wins, whoever gets it, whenever, and wherever
 
   expect wins(recipe) <= 20
 }
+
+test "the best recipes that a search has found win less often than thought" {
+  expect wins(recipes.five_of_six) < Strategy.thoughtful.wins()
+}

@@ -15,7 +15,7 @@ pub type Slot = Int where 0 <= it < 6
 pub data Letter { day: Day, reader: Guest, sentences: List<(Slot, Gesture)> }
 
 // A letter that the post refuses is left unsent.
-pub fn is_win(recipe: [Letter], take week: Week) -> Bool {
+pub fn play(recipe: [Letter], take week: Week) -> Week {
   while not week.is_over() {
     for letter in recipe {
       if letter.day != week.day { continue }
@@ -29,14 +29,80 @@ pub fn is_win(recipe: [Letter], take week: Week) -> Bool {
     _ = week.next_day()
   }
 
-  verdicts.ending(week) is :triumph | :invited
+  week
 }
+
+pub fn is_won(week: Week) -> Bool { verdicts.ending(week) is :triumph | :invited }
 
 pub fn wins(recipe: [Letter]) -> Int {
   var count = 0
   for seed in 0..evening_count {
-    if is_win(recipe, Week.of_seed(seed)) { count += 1 }
+    if is_won(play(recipe, Week.of_seed(seed))) { count += 1 }
   }
 
   count
 }
+
+// Hushes up the Bishop's loss, confesses the rest to everyone, and mends any shock with a story.
+pub const five_of_six: List<Letter> = [
+  Letter {
+    day: 0,
+    reader: :aunt,
+    sentences: [
+      (0, :admit),
+      (2, :admit),
+      (3, :blame(:bishop)),
+      (3, :blame(:quill)),
+      (4, :admit),
+      (4, :amends),
+      (5, :admit),
+    ],
+  },
+  Letter { day: 0, reader: :quill, sentences: [(4, :admit), (4, :amends)] },
+  Letter { day: 1, reader: :bishop, sentences: [(1, :excuse(:love)), (5, :excuse(:love))] },
+  Letter {
+    day: 1,
+    reader: :colonel,
+    sentences: [
+      (0, :admit),
+      (1, :blame(:quill)),
+      (2, :admit),
+      (2, :blame(:bishop)),
+      (3, :blame(:quill)),
+      (4, :admit),
+      (4, :amends),
+      (5, :admit),
+    ],
+  },
+  Letter { day: 2, reader: :aunt, sentences: [(1, :admit), (3, :admit)] },
+  Letter { day: 2, reader: :colonel, sentences: [(3, :admit)] },
+  Letter { day: 3, reader: :bishop, sentences: [(4, :admit), (4, :excuse(:wasp))] },
+  Letter { day: 4, reader: :colonel, sentences: [(1, :admit), (5, :excuse(:fever))] },
+  Letter {
+    day: 4,
+    reader: :duchess,
+    sentences: [
+      (0, :admit),
+      (0, :amends),
+      (1, :admit),
+      (1, :blame(:quill)),
+      (2, :admit),
+      (2, :blame(:bishop)),
+      (3, :admit),
+      (5, :admit),
+    ],
+  },
+  Letter { day: 5, reader: :colonel, sentences: [(3, :excuse(:love)), (5, :admit)] },
+  Letter {
+    day: 5,
+    reader: :aunt,
+    sentences: [
+      (0, :blame(:colonel)),
+      (2, :excuse(:wound)),
+      (3, :admit),
+      (3, :excuse(:fever)),
+      (3, :blame(:duchess)),
+      (5, :excuse(:wasp)),
+    ],
+  },
+]

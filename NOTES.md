@@ -14,10 +14,12 @@ None.
    replies wins 70 to 150, and meets every ending. Silence wins at most 4.
 6. A week that confesses all six in every letter wins at most 20 of those evenings, whichever guests
    and days it picks, and wherever the guineas go.
+7. The best week that a search finds, among those that send the same letters on every evening, wins
+   fewer of them than that player does.
 
 ## Other rules
 - Resentment is counted in points. An incident costs 2, or 4 with the guest who owned the thing. The
-  Duchess counts the trousers as hers. First reading of it in your letter adds 1.
+  Duchess counts the trousers as hers. First reading of it in your letter adds 5.
 - Each letter adds 1 to every resented incident that no letter to that guest has yet mentioned.
 - A sentence that works removes 2. A guest's favorite excuse, or blaming their enemy, removes 3. An
   incident is forgiven at 0, and a guest invites you if their total is at most 1.

@@ -104,7 +104,7 @@ test "the notes show what the post has said, and nothing sooner" {
   rows = game.respond("notes").lines().map(line => line.words().list().join(" "))
   expect rows[3..9] == [
     "trousers ? ? ? - ?",
-    "bust ? ? ? ! ?",
+    "bust ? ? ? !!!!! ?",
     "trifle ? ? ? - ?",
     "pug ? ? ? !! ?",
     "hat ? ? ? (wasp) ?",
@@ -112,7 +112,7 @@ test "the notes show what the post has said, and nothing sooner" {
   ]
 
   expect game.type_in(["write aunt"])
-    .contains("Aunt Lavinia was furious. Unforgiven: bust !, pug !! (admitted), harp !!!")
+    .contains("Aunt Lavinia was furious. Unforgiven: bust !!!!!, pug !! (admitted), harp !!!")
 }
 
 test "confessing everything at the last minute loses evening 9" {
@@ -122,7 +122,7 @@ test "confessing everything at the last minute loses evening 9" {
   _ = game.type_in(["write quill", everything, "amends harp", "send", "wait"])
   _ = game.type_in(["write colonel", everything, "amends trifle", "send"])
   sunday = game.type_in(["write duchess", everything, "amends trousers bust", "send", "wait"])
-  expect sunday.contains("NOT INVITED")
+  expect sunday.contains("NEVER INVITED AGAIN")
 }
 
 test "the etiquette warns of the last straw, and the notes record it" {

@@ -9,8 +9,9 @@ import ./opinions { Opinion, Points, Source, may_become }
 const usual_relief: Points = 2
 const flattering_relief: Points = 3
 
-// What a confession adds to an offense that the guest had missed.
-const shock = 1
+// What a confession adds to an offense that the guest had missed. If a spare excuse could mend
+// it, a player could guess wrong for nothing, and it wouldn't matter who saw what.
+const shock = 5
 
 // How many incidents the Duchess will have brought up with her. It's one fewer than an evening has.
 const patience = 5

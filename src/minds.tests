@@ -19,10 +19,14 @@ test "an admission settles what a guest saw, unless it was theirs" {
   expect colonel.opinion(:trifle).is_forgiven()
 }
 
-test "confessing what a guest missed leaves a grudge" {
+test "confessing what a guest missed takes two or three more sentences to mend" {
   var aunt = witness(:aunt, [])
   _ = aunt.receive([(:hat, :admit)])
-  expect aunt.opinion(:hat).source == :read and aunt.opinion(:hat).grudge == 1
+  expect aunt.opinion(:hat).source == :read and aunt.opinion(:hat).grudge == 5
+  _ = aunt.receive([(:hat, :amends)])
+  expect aunt.opinion(:hat).grudge == 3
+  _ = aunt.receive([(:hat, :excuse(:fever))])
+  expect aunt.opinion(:hat).is_forgiven()
 }
 
 test "a guest bristles at what no letter has mentioned, and only if they know of it" {

@@ -3,7 +3,8 @@
 Your trousers split at the reception, and five more calamities followed. You have from Monday to
 Saturday to write to five guests, without knowing how much each of them noticed. They bristle at
 what you leave out, are astonished by what they had missed, and compare notes in the afternoons.
-To be invited again, you need the Duchess and two of the others by Sunday.
+To be invited again, you need the Duchess and two of the others by Sunday. She can forgive five
+incidents, but never all six.
 
 ## Playing
 
@@ -40,5 +41,21 @@ src/minds.stet and src/opinions.stet.
 - How much each sentence helps or hurts, what guests pass on, and the endings.
 - What you remember of the evening is true, and the notes show nothing before the post does.
 - Reading commands, and that no sequence of them crashes the game.
-- The balance. Over 200 evenings, a simple but thoughtful strategy wins between 35% and 75%, while
-  silence, confessing everything and excusing everything each win at most 2%.
+- The balance, over evenings 0 to 199. A simple but thoughtful player wins 79 of them, and meets
+  every ending. Silence and excusing everything each win at most 4. Confessing everything wins at
+  most 20, in weeks with generated readers, days and amends.
+
+## The search for a recipe
+A recipe is a week that sends the same letters on every evening, with any admissions, excuses, blame
+and amends. It names an incident by its position in the evening. The best that's been found wins 68
+of evenings 0 to 199, against the thoughtful player's 79. It's in test/recipes.stet, and the tests
+play it.
+
+It came from 152 runs of simulated annealing, which tried 216 million weeks, counting repeats. They
+ran on a faster scratch copy of the rules, which isn't kept here. slow/search.stet searches the real
+rules, and found nothing better in 400,000 more, a quarter of them starting from that recipe:
+
+    stet build slow/search.stet -o tmp/search
+    tmp/search --steps 100000    # about five minutes
+
+Neither search is exhaustive, so a better recipe may exist.

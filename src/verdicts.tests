@@ -180,5 +180,5 @@ test "confessing everything seldom wins, whoever gets it, whenever, and wherever
 }
 
 test "the best recipes that a search has found win less often than thought" {
-  expect wins(recipes.five_of_six) < Strategy.thoughtful.wins()
+  expect wins(each(recipes.five_of_six, recipes.best_known)) < Strategy.thoughtful.wins()
 }

@@ -106,3 +106,99 @@ pub const five_of_six: List<Letter> = [
     ],
   },
 ]
+
+// The best that any search has found. It has Miss Quill and Aunt Lavinia spread everything but the
+// Bishop's loss, so that the rest shocks nobody by Friday.
+pub const best_known: List<Letter> = [
+  Letter {
+    day: 0,
+    reader: :quill,
+    sentences: [
+      (1, :admit),
+      (1, :blame(:aunt)),
+      (2, :blame(:aunt)),
+      (3, :blame(:aunt)),
+      (4, :amends),
+      (5, :admit),
+    ],
+  },
+  Letter {
+    day: 0,
+    reader: :aunt,
+    sentences: [
+      (0, :blame(:aunt)),
+      (1, :blame(:aunt)),
+      (2, :blame(:aunt)),
+      (3, :blame(:aunt)),
+      (4, :admit),
+      (4, :excuse(:fever)),
+      (4, :amends),
+      (5, :blame(:aunt)),
+    ],
+  },
+  Letter {
+    day: 1,
+    reader: :quill,
+    sentences: [
+      (0, :excuse(:wasp)),
+      (0, :blame(:aunt)),
+      (2, :admit),
+      (4, :admit),
+      (4, :excuse(:love)),
+    ],
+  },
+  Letter { day: 2, reader: :quill, sentences: [(1, :excuse(:fever)), (3, :admit)] },
+  Letter { day: 3, reader: :quill, sentences: [(0, :admit), (5, :excuse(:wound))] },
+  Letter {
+    day: 4,
+    reader: :colonel,
+    sentences: [
+      (0, :admit),
+      (1, :admit),
+      (4, :admit),
+      (4, :excuse(:wound)),
+      (4, :amends),
+      (5, :admit),
+    ],
+  },
+  Letter {
+    day: 4,
+    reader: :duchess,
+    sentences: [
+      (0, :admit),
+      (0, :amends),
+      (1, :blame(:quill)),
+      (2, :admit),
+      (3, :admit),
+      (5, :admit),
+      (5, :blame(:quill)),
+    ],
+  },
+  Letter {
+    day: 5,
+    reader: :colonel,
+    sentences: [
+      (2, :admit),
+      (2, :blame(:bishop)),
+      (3, :admit),
+      (4, :admit),
+      (4, :blame(:aunt)),
+      (5, :excuse(:fever)),
+      (5, :blame(:duchess)),
+      (5, :blame(:quill)),
+    ],
+  },
+  Letter {
+    day: 5,
+    reader: :bishop,
+    sentences: [
+      (0, :admit),
+      (1, :admit),
+      (2, :admit),
+      (2, :blame(:aunt)),
+      (2, :blame(:quill)),
+      (3, :admit),
+      (5, :admit),
+    ],
+  },
+]

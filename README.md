@@ -31,6 +31,9 @@ src/minds.stet and src/opinions.stet.
   someone unless a letter of yours did. Nobody turns you away without a grievance.
 - A forgiven incident stays forgiven, unless an excuse that the guest had believed for it is marked
   as exposed. What exposes an excuse is only tested.
+- The Duchess never invites you once your letters to her have brought up six incidents. That claim
+  is in src/verdicts.stet. That she forgives five, and says why she won't forgive the sixth, is only
+  tested.
 - A posted letter's reply holds a remark for each of its sentences, is handed over unchanged, and
   isn't outstanding at the verdict. Putting those remarks into words is only tested.
 - The purse never goes below zero, and falls by just the amends that were sent. A letter that the

@@ -23,13 +23,23 @@ pub type Mind {
   opinions: [Opinion; incident_count],
   pub readonly sentences: List<Sentence> = [],  // Everything that the guest has read.
   pub readonly accusations: List<Accusation> = [],
-  subjects: List<Incident> = [],  // What those sentences were about, in order of first mention.
+  // What they've read about, in order of first mention.
+  pub readonly subjects: List<Incident> = [],
 }
   claim every method {
     @guest == old @guest and every incident: Incident {
       may_become((old @opinions)[Int(incident)], @opinions[Int(incident)])
     }
   }
+
+  // Nothing mends an incident until a letter brings it up, and nothing mends the last straw.
+  claim every incident: Incident {
+    opinion = @opinions[Int(incident)]
+    if opinion.is_known() and not @subjects.has(incident) { opinion.grudge >= 2 }
+  }
+
+  claim if @guest == :duchess and @subjects.size > 5 { @opinions[Int(@subjects[5])].grudge >= 2 }
+  claim every at in 0..@subjects.size { not @subjects[..at].has(@subjects[at]) }
 
 // How one sentence went down.
 pub type Reception =
@@ -111,6 +121,11 @@ pub fn Mind.read_letter(edit self, letter: [Sentence]) -> Reaction {
   // Every sentence is answered.
   claim every sentence in letter { result.remarks.any(remark => remark.sentence == sentence) }
 
+  // The letter's incidents join the earlier subjects, and no others do.
+  claim every incident in old @subjects { @subjects.has(incident) }
+  claim every sentence in letter { @subjects.has(sentence.incident) }
+  claim every incident in @subjects { (old @subjects).has(incident) or mentions(letter, incident) }
+
   // The guest learns nothing but what the letter says.
   claim every incident: Incident {
     @opinion(incident).source == (old self).opinion(incident).source
@@ -123,7 +138,26 @@ pub fn Mind.read_letter(edit self, letter: [Sentence]) -> Reaction {
 
   settled = Incident.all.filter(incident => @opinion(incident).is_forgiven())
   var remarks = List<Remark>()
-  for sentence in letter.sorted_by(each_one => weighing_order(each_one.gesture)) {
+  weighed = letter.sorted_by(each_one => weighing_order(each_one.gesture))
+  prove every sentence in weighed { letter.has(sentence) }
+  prove every sentence in letter { weighed.has(sentence) }
+  for at, sentence in weighed {
+    invariant every incident in @subjects {
+      (old @subjects).has(incident) or mentions(letter, incident)
+    }
+
+    invariant every incident in old @subjects { @subjects.has(incident) }
+    invariant every done in weighed[..at] { @subjects.has(done.incident) }
+    invariant every done in weighed[..at] { remarks.any(remark => remark.sentence == done) }
+    invariant every incident: Incident {
+      @opinion(incident).source == (old self).opinion(incident).source
+        or (@opinion(incident).source is some(:read) and mentions(letter, incident))
+    }
+
+    invariant every accusation in @accusations {
+      (old @accusations).has(accusation) or accuses(letter, accusation)
+    }
+
     reception = @read_sentence(sentence, settled.has(sentence.incident))
     remarks.push(Remark { sentence, reception })
   }
@@ -149,10 +183,10 @@ fn Mind.read_sentence(edit self, sentence: Sentence, is_settled: Bool) -> Recept
   incident = sentence.incident
   is_stale = @sentences.any(earlier => earlier.gesture == sentence.gesture)
   @sentences.push(sentence)
+  @opinions[Int(incident)].learn(:read, offense(@guest, incident) + shock)
   @subjects.push_unique(incident)
   is_last_straw = @last_straw() == incident
   edit opinion = @opinions[Int(incident)]
-  opinion.learn(:read, offense(@guest, incident) + shock)
   match sentence.gesture {
     :excuse(_) | :admit | :amends if is_last_straw => :unheeded
     :excuse(excuse) => weigh_excuse(edit opinion, @guest, incident, excuse, is_stale)

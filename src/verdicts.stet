@@ -33,6 +33,9 @@ pub fn is_friend(mind: Mind) -> Bool {
     or mind.is_slandered()
     or Incident.all.any(incident => mind.opinion(incident).is_resented())
 
+  // The Duchess never invites someone whose letters have brought up six incidents.
+  claim if mind.guest == :duchess and mind.subjects.size >= 6 { not result }
+
   mood(mind) is :warm | :civil
 }
 

@@ -179,6 +179,13 @@ test "confessing everything seldom wins, whoever gets it, whenever, and wherever
   expect wins(recipe) <= 20
 }
 
+// Confessing everything loses the Duchess, and not writing to her loses her if she saw anything. So
+// these are the only evenings that such a week could win.
+test "the Duchess seldom misses everything" {
+  evenings = List.filled_by(evening_count, seed => Week.of_seed(seed).evening)
+  expect evenings.count(evening => evening.sightings.all(seen => seen.guest != :duchess)) <= 20
+}
+
 test "the best recipes that a search has found win less often than thought" {
   expect wins(each(recipes.five_of_six, recipes.best_known)) < Strategy.thoughtful.wins()
 }

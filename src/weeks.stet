@@ -57,6 +57,13 @@ pub type Week {
     }
   }
 
+  // A guest's subjects are just what the letters to them have brought up.
+  claim every guest: Guest, incident: Incident {
+    @minds[Int(guest)].subjects.has(incident) == any sent in @posted {
+      sent.reader == guest and minds.mentions(sent.letter, incident)
+    }
+  }
+
   // Every guinea is accounted for.
   claim 0 <= @purse == starting_purse - @posted.sum(sent => letters.cost(sent.letter))
 

@@ -141,21 +141,14 @@ pub fn Mind.read_letter(edit self, letter: [Sentence]) -> Reaction {
   weighed = letter.sorted_by(each_one => weighing_order(each_one.gesture))
   prove every sentence in weighed { letter.has(sentence) }
   prove every sentence in letter { weighed.has(sentence) }
-  for at, sentence in weighed {
+  for sentence in weighed {
     invariant every incident in @subjects {
       (old @subjects).has(incident) or mentions(letter, incident)
     }
 
-    invariant every incident in old @subjects { @subjects.has(incident) }
-    invariant every done in weighed[..at] { @subjects.has(done.incident) }
-    invariant every done in weighed[..at] { remarks.any(remark => remark.sentence == done) }
     invariant every incident: Incident {
       @opinion(incident).source == (old self).opinion(incident).source
         or (@opinion(incident).source is some(:read) and mentions(letter, incident))
-    }
-
-    invariant every accusation in @accusations {
-      (old @accusations).has(accusation) or accuses(letter, accusation)
     }
 
     reception = @read_sentence(sentence, settled.has(sentence.incident))

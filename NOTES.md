@@ -24,8 +24,8 @@ None.
 - A sentence that works removes 2. A guest's favorite excuse, or blaming their enemy, removes 3. An
   incident is forgiven at 0, and a guest invites you if their total is at most 1.
 - The sixth incident that your letters mention to the Duchess is the last straw. No sentence about
-  it works, then or later, though amends are still paid and blame is still passed on. The other five
-  are treated as usual.
+  it works, then or later. An excuse for it goes unread, so can't be exposed, but amends are still
+  paid and blame is still passed on. The other five are treated as usual.
 - An admission works once for each incident. Amends cost one of your 4 guineas, and work again in a
   later letter. They're paid even if the incident was already forgiven.
 - Each excuse and each scapegoat can be tried once on each guest, even if that try was wasted.

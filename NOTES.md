@@ -33,8 +33,8 @@ None.
   also decides which incident is the sixth.
 - An excuse is exposed if its reader had a plain view, or was given another for that incident. It's
   also exposed when they meet a guest who had a plain view, believes another, or has found one out.
-  The incident goes back to at least its first cost, plus 1. It may then be admitted again, but not
-  excused.
+  The incident goes back to at least its first cost, plus 1. It may then be admitted again, even in
+  the letter that exposed it, but not excused.
 - Blame adds 1 with a guest who had a plain view, unless it falls on their enemy. Believed or not, it
   is passed on. A guest who reads or hears that you blamed them never invites you. Blame isn't an
   excuse, so its discovery takes back no forgiveness.

@@ -136,7 +136,7 @@ pub fn Mind.read_letter(edit self, letter: [Sentence]) -> Reaction {
     (old @accusations).has(accusation) or accuses(letter, accusation)
   }
 
-  settled = Incident.all.filter(incident => @opinion(incident).is_forgiven())
+  on_opening = @opinions
   var remarks = List<Remark>()
   weighed = letter.sorted_by(each_one => weighing_order(each_one.gesture))
   prove every sentence in weighed { letter.has(sentence) }
@@ -151,7 +151,8 @@ pub fn Mind.read_letter(edit self, letter: [Sentence]) -> Reaction {
         or (@opinion(incident).source is some(:read) and mentions(letter, incident))
     }
 
-    reception = @read_sentence(sentence, settled.has(sentence.incident))
+    is_settled = @opinion(sentence.incident).is_settled_since(on_opening[Int(sentence.incident)])
+    reception = @read_sentence(sentence, is_settled)
     remarks.push(Remark { sentence, reception })
   }
 
@@ -171,7 +172,7 @@ table weighing_order(gesture: Gesture) -> Int {
   :amends    => 3
 }
 
-// `is_settled` says that the incident was forgiven before this letter came.
+// `is_settled` says that the incident was forgiven before this letter came, and has stayed so.
 fn Mind.read_sentence(edit self, sentence: Sentence, is_settled: Bool) -> Reception {
   incident = sentence.incident
   is_stale = @sentences.any(earlier => earlier.gesture == sentence.gesture)

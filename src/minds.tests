@@ -60,6 +60,14 @@ test "changing an excuse exposes it" {
   expect quill.opinion(:pug).grudge == 3
 }
 
+test "a letter that changes its excuse can mend the damage" {
+  var quill = witness(:quill, [(:pug, :glimpse)])
+  _ = quill.receive([(:pug, :excuse(:wasp))])
+  gesture = each(Gesture.admit, Gesture.amends, Gesture.blame(:aunt))
+  expect quill.receive([(:pug, gesture), (:pug, :excuse(:love))]) == [:contradicted, :accepted]
+  expect quill.opinion(:pug).grudge == 1
+}
+
 test "a clumsy story can't undo a forgiveness that never rested on an excuse" {
   var quill = witness(:quill, [(:pug, :plain)])
   _ = quill.receive([(:pug, :admit)])

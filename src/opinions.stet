@@ -38,6 +38,11 @@ pub fn Opinion.is_resented(self) -> Bool { @grudge > 0 }
 pub fn Opinion.is_forgiven(self) -> Bool { @is_known() and @grudge == 0 }
 pub fn Opinion.saw_plainly(self) -> Bool { @source is some(:witnessed(:plain)) }
 
+// Whether the incident was forgiven in an `earlier` opinion, and that hasn't been taken back.
+pub fn Opinion.is_settled_since(self, earlier: Opinion) -> Bool {
+  earlier.is_forgiven() and @story == earlier.story
+}
+
 // Hearing of an incident a second time changes nothing.
 pub fn Opinion.learn(edit self, source: Source, offense: Points) {
   if @is_known() { return }

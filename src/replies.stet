@@ -47,7 +47,7 @@ fn reply_paragraphs(reply: Reply, edit asides: Asides) -> List<Text> {
     after = reply.after.opinion(incident)
     if reply.after.last_straw() == incident {
       lines.push(voices.last_straw)
-    } else if not (reply.before.opinion(incident).is_forgiven() and after.is_forgiven()) {
+    } else if not after.is_settled_since(reply.before.opinion(incident)) {
       lines.push(say(guest, standing(after), turn))
     }
 

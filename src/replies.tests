@@ -31,6 +31,15 @@ test "a postscript takes back a forgiveness that rested on an exposed excuse" {
   expect paragraphs[4].ends_with("Advise you to keep to your own side of the High Street.")
 }
 
+test "a reply says so if a letter loses a forgiveness and wins it back" {
+  var week = week_where([(:colonel, :hat, :glimpse)], :aunt, :quill)
+  week.post(:colonel, letter_of([(:hat, :excuse(:wasp))]))
+  _ = week.next_day()
+  week.post(:colonel, letter_of([(:hat, :excuse(:love)), (:hat, :admit), (:hat, :amends)]))
+  expect unwrapped(week.next_day()[0])[1]
+    == "You return to the hat. Frank report. Like that. Now it is love? That is not what you told me before. Handsome of you to pay up. Consider it buried, with honours."
+}
+
 test "the Duchess answers each sentence about the last straw, and says why it's no use" {
   var week = week_where([(:duchess, :harp, :glimpse)], :aunt, :quill)
   admissions = week.evening.chain.map(incident => Sentence { incident, gesture: :admit })

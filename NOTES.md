@@ -31,13 +31,17 @@ None.
 - Each excuse and each scapegoat can be tried once on each guest, even if that try was wasted.
 - Within a letter, excuses are weighed first, then blame, admissions and amends. That order
   also decides which incident is the sixth.
-- An excuse is exposed if its reader had a plain view, or was given another for that incident. It's
-  also exposed when they meet a guest who had a plain view, believes another, or has found one out.
-  The incident goes back to at least its first cost, plus 1. It may then be admitted again, even in
-  the letter that exposed it, but not excused.
-- Blame adds 1 with a guest who had a plain view, unless it falls on their enemy. Believed or not, it
-  is passed on. A guest who reads or hears that you blamed them never invites you. Blame isn't an
-  excuse, so its discovery takes back no forgiveness.
+- An excuse is exposed at once if its reader believes another for that incident, or had a plain view
+  and still resents it. One that's believed is exposed when its reader meets a guest who had a plain
+  view, believes another, or has found one out. An excuse that was wasted exposes nothing later.
+- Exposure puts the incident back to at least its cost of 2 or 4, and adds 1. It may then be admitted
+  again, even in the letter that exposed it, but not excused.
+- Blame adds 1 with a guest who had a plain view and still resents the incident, unless it falls on
+  their enemy or on a scapegoat that they've had before.
+- Blame is passed on, believed or not. But if the incident was forgiven before the letter came, and
+  stays so, the blame is ignored and goes no further, unless it falls on the reader.
+- A guest who reads or hears that you blamed them never invites you. Blame isn't an excuse, so its
+  discovery takes back no forgiveness.
 - At a meeting, guests pass on the incidents that they resent, or have heard someone blamed for.
 - Two letters may go each day, and none to a guest whose reply you're waiting for. A letter may be
   empty. It's read at once, before that afternoon's meeting.

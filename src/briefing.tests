@@ -18,3 +18,9 @@ test "the diary lists the days that are left, and keeps a secret" {
 test "the fixed pages fit a terminal" {
   expect (help() + company()).lines().all(line => line.size < 80)
 }
+
+test "the etiquette says what exposes an excuse, and when blame is repeated" {
+  page = help().words().list().join(" ")
+  expect page.contains("had a plain view, believes a different one, or has found you out.")
+  expect page.contains("believed or not, unless the thing was forgiven already.")
+}

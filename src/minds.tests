@@ -127,6 +127,41 @@ test "an excuse is exposed by a plain view, another excuse, or a guest who has f
   expect [aunt, bishop, quill].all(mind => mind.opinion(:trousers).grudge == 3)
 }
 
+test "a different excuse exposes nothing unless it was believed" {
+  var quill = witness(:quill, [(:trousers, :glimpse), (:hat, :glimpse)])
+  (earlier, reception) = each(
+    ((Incident.trousers, Gesture.admit), Reception.needless),
+    ((Incident.hat, Gesture.excuse(:love)), Reception.repeated),
+  )
+
+  _ = quill.receive([earlier, (:hat, :admit)])
+  expect quill.receive([(:trousers, :excuse(:love))]) == [reception]
+  var aunt = fooled(:aunt, :wasp)
+  expect aunt.listen_to(quill) == [] and aunt.opinion(:trousers).is_forgiven()
+}
+
+test "blame is passed on, believed or not, unless the incident was already forgiven" {
+  (earlier, reception, news): (List<(Incident, Gesture)>, Reception, List<News>) = each(
+    ([], Reception.seen_through, [News.slandered(:pug)]),
+    ([(:hat, :blame(:aunt))], Reception.repeated, [News.slandered(:pug)]),
+    ([(:pug, :admit)], Reception.needless, []),
+  )
+
+  var quill = witness(:quill, [(:pug, :plain)])
+  var aunt = witness(:aunt, [(:pug, :plain), (:hat, :plain)])
+  if not earlier.is_empty() { _ = quill.receive(earlier) }
+  _ = aunt.listen_to(quill)
+  expect quill.receive([(:pug, :blame(:aunt))]) == [reception]
+  expect aunt.listen_to(quill) == news
+}
+
+test "a guest who is blamed for what they had forgiven tells the others of it" {
+  var quill = witness(:quill, [(:pug, :plain)]), bishop = witness(:bishop, [])
+  _ = quill.receive([(:pug, :admit)])
+  _ = quill.receive([(:pug, :blame(:quill))])
+  expect bishop.listen_to(quill) == [:learned(:pug)]
+}
+
 test "an accusation travels until it reaches the scapegoat, who takes back no forgiveness" {
   var colonel = witness(:colonel, [(:pug, :plain)]), quill = witness(:quill, [])
   var bishop = witness(:bishop, [(:pug, :plain)])

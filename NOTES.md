@@ -23,6 +23,7 @@ None.
 - Each letter adds 1 to every resented incident that no letter to that guest has yet mentioned.
 - A sentence that works removes 2. A guest's favorite excuse, or blaming their enemy, removes 3. An
   incident is forgiven at 0, and a guest invites you if their total is at most 1.
+- A guest's letters are warm at a total of 0, civil at 1, cold up to 4, and otherwise furious.
 - The sixth incident that your letters mention to the Duchess is the last straw. No sentence about
   it works, then or later. An excuse for it goes unread, so can't be exposed, but amends are still
   paid and blame is still passed on. The other five are treated as usual.

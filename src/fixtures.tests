@@ -1,10 +1,12 @@
-// Helpers for writing an evening and a letter out by hand.
+// Helpers for writing an evening and a letter out by hand, and for drawing a week of letters.
+import random
 import ./calendar { Meeting, verdict_day }
 import ./evening { Evening, Recollection, Sighting, View }
 import ./guests { Guest }
 import ./incidents { Incident }
-import ./letters { Gesture, Sentence }
+import ./letters { Excuse, Gesture, Sentence }
 import ./weeks { Week }
+import /test/recipes { Letter, Slot }
 
 pub fn evening_where(seen: [(Guest, Incident, View)]) -> Evening {
   Evening {
@@ -24,4 +26,43 @@ pub fn letter_of(sentences: [(Incident, Gesture)]) -> List<Sentence> {
 // A week in which the same two guests meet every afternoon.
 pub fn week_where(seen: [(Guest, Incident, View)], host: Guest, companion: Guest) -> Week {
   Week(evening_where(seen), List.filled(verdict_day, Meeting { host, companion }))
+}
+
+// Generated letters are seldom forgiven, and so seldom reach the rules for what comes after. These
+// keep mostly to what their reader saw. There are three a day, so that the post refuses some.
+pub fn busy_week(seed: Int) -> List<Letter> {
+  evening = Evening(seed)
+  var rng = random.stream(seed, 2), recipe = List<Letter>()
+  rashness = [0, 10, 30, 80][rng.below(4)]
+  for day in 0..verdict_day {
+    for _ in 0..3 {
+      reader = Guest.all[rng.below(Guest.all.size)]
+      var sentences = List<(Slot, Gesture)>()
+      for slot in 0..6 {
+        is_unseen = evening.view(reader, evening.chain[slot]) is none
+        if is_unseen and rng.below(100) >= rashness { continue }
+        sentences.extend(draw_gestures(edit rng, rashness).map(gesture => (slot, gesture)))
+      }
+
+      rng.shuffle(edit sentences)
+      recipe.push(Letter { day, reader, sentences })
+    }
+  }
+
+  recipe
+}
+
+fn draw_gestures(edit rng: random.Rng, rashness: Int) -> List<Gesture> {
+  var gestures = List<Gesture>()
+  if rng.below(100) < 70 { gestures.push(:admit) }
+  if rng.below(100) < 8 { gestures.push(:amends) }
+  for excuse in Excuse.all {
+    if rng.below(100) < 10 { gestures.push(:excuse(excuse)) }
+  }
+
+  for scapegoat in Guest.all {
+    if rng.below(800) < rashness { gestures.push(:blame(scapegoat)) }
+  }
+
+  gestures
 }

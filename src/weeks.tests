@@ -1,4 +1,8 @@
-import ./fixtures { letter_of, week_where }
+import ./fixtures { busy_week, letter_of, week_where }
+import ./minds { Reception }
+import ./model { Delivery, Feeling, Model, Person }
+import ./verdicts
+import /test/recipes { Letter }
 
 fn senders(post: [Mail]) -> List<Guest> { post.map(mail => mail.mind.guest) }
 
@@ -52,4 +56,78 @@ test "a guest who has had no letter writes only about a slander" {
   [note] = week.next_day() else panic("one note was due")
   expect note.reply is none
   expect note.postscripts == [Postscript { informant: :aunt, news: :slandered(:hat) }]
+}
+
+fn expect_same_mind(mind: Mind, person: Person) {
+  for incident in Incident.all {
+    Opinion { source, grudge, story, is_admitted } = mind.opinion(incident)
+    expect Feeling { source, grudge, story, is_admitted } == person.feelings[incident]
+  }
+
+  expect mind.guest == person.guest and mind.accusations == person.rumors
+  expect verdicts.mood(mind) == person.mood()
+}
+
+fn expect_same_week(week: Week, plain: Model) {
+  expect week.day == plain.day and week.purse == plain.purse()
+  for person in plain.people { expect_same_mind(week.mind(person.guest), person) }
+}
+
+// Plays the week in the game and in the model, comparing them at each step. Returns all the post.
+fn play_both(seed: Int, recipe: [Letter]) -> List<Delivery> {
+  var week = Week.of_seed(seed)
+  var plain = Model(week.evening, week.diary)
+  var all_post = List<Delivery>()
+  expect_same_week(week, plain)
+  for day in 0..6 {
+    for letter in recipe.filter(each_one => each_one.day == day) {
+      sentences = letter.worded_for(week.evening.chain)
+      refusal = plain.post(letter.reader, sentences)
+      expect week.refusal(letter.reader, sentences) == refusal
+      week.post(letter.reader, sentences) catch reason { expect refusal == reason }
+      expect_same_week(week, plain)
+    }
+
+    post = week.next_day()
+    deliveries = plain.next_day()
+    expect deliveries == post.map(mail => {
+      Delivery {
+        sender: mail.mind.guest,
+        reaction: mail.reply?.reaction,
+        postscripts: mail.postscripts,
+      }
+    })
+
+    for mail in post {
+      expect_same_mind(mail.mind, plain.people[Int(mail.mind.guest)])
+    }
+
+    expect_same_week(week, plain)
+    all_post.append(deliveries)
+  }
+
+  expect week.is_over() and verdicts.ending(week) == plain.ending()
+  all_post
+}
+
+test "any week agrees with the model" (seed: Int, recipe: List<Letter>) {
+  _ = play_both(seed, recipe)
+  _ = play_both(seed, busy_week(seed))
+}
+
+test "the best recipes agree with the model" {
+  recipe = each(recipes.five_of_six, recipes.best_known)
+  for seed in 0..recipes.evening_count { _ = play_both(seed, recipe) }
+}
+
+test "a thousand busy weeks agree with the model, and reach every reception and kind of news" {
+  set_time_limit(120s)
+  post = List.filled_by(1000, seed => play_both(seed, busy_week(seed))).join([])
+  remarks = post.filter_map(delivery => delivery.reaction).flat_map(reaction => reaction.remarks)
+  expect Reception.all.all(kind => remarks.any(remark => remark.reception == kind))
+  news = post.flat_map(delivery => delivery.postscripts.map(postscript => postscript.news))
+  expect news.any(item => item is :learned(_)) and news.any(item => item is :slandered(_))
+  expect news.any(item => item is :exposed(_, :eyewitness))
+  expect news.any(item => item is :exposed(_, :other_excuse(_)))
+  expect news.any(item => item is :exposed(_, :warning))
 }

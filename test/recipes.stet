@@ -2,6 +2,7 @@
 // the search for recipes both play them.
 import /src/calendar { Day }
 import /src/guests { Guest }
+import /src/incidents { Incident }
 import /src/letters { Gesture, Sentence }
 import /src/verdicts
 import /src/weeks { Week }
@@ -14,15 +15,16 @@ pub type Slot = Int where 0 <= it < 6
 
 pub data Letter { day: Day, reader: Guest, sentences: List<(Slot, Gesture)> }
 
+pub fn Letter.worded_for(self, chain: [Incident]) -> List<Sentence> {
+  @sentences.map(((slot, gesture)) => Sentence { incident: chain[slot], gesture })
+}
+
 // A letter that the post refuses is left unsent.
 pub fn play(recipe: [Letter], take week: Week) -> Week {
   while not week.is_over() {
     for letter in recipe {
       if letter.day != week.day { continue }
-      sentences = letter.sentences.map(((slot, gesture)) => {
-        Sentence { incident: week.evening.chain[slot], gesture }
-      })
-
+      sentences = letter.worded_for(week.evening.chain)
       if week.refusal(letter.reader, sentences) is none { week.post(letter.reader, sentences) }
     }
 

@@ -1,8 +1,13 @@
 import ./commands { Action }
 import ./evening { View }
-import ./fixtures { week_where }
+import ./fixtures { busy_week, week_where }
 import ./incidents { Incident }
 import ./letters { Excuse }
+import ./model { Delivery, Feeling, Model, Person }
+import ./printed { Received, answers_confession, names, says }
+import ./verdicts { Ending, Mood }
+import ./voices { Cue }
+import /test/recipes { Letter }
 
 fn quiet_game() -> Game { Game { seed: 0, week: week_where([], :aunt, :quill) } }
 
@@ -130,4 +135,153 @@ test "the etiquette warns of the last straw, and the notes record it" {
   expect game.type_in(["help"]).contains("The Duchess can forgive five incidents, but never six.")
   _ = game.type_in(["write duchess", "admit trousers bust trifle pug hat harp", "send"])
   expect game.type_in(["wait", "wait", "wait", "notes"]).contains("The Duchess was lost to you")
+}
+
+fn line_for(sentence: Sentence) -> Text {
+  step: Step = match sentence.gesture {
+    :admit => :own_up(sentence.incident)
+    :excuse(excuse) => :plead(sentence.incident, excuse)
+    :blame(scapegoat) => :accuse(sentence.incident, scapegoat)
+    :amends => :pay(sentence.incident)
+  }
+
+  step.line()
+}
+
+// Types a letter and sends it. Returns the sentences that the game took, if it let the letter
+// begin.
+fn Game.send_letter(edit self, letter: Letter) -> List<Sentence>? {
+  if not @respond("write {letter.reader.name}").starts_with("You take a fresh sheet") {
+    return none
+  }
+
+  var taken = List<Sentence>()
+  for sentence in letter.worded_for(@week.evening.chain) {
+    if @respond(line_for(sentence)).starts_with("  \"") { taken.push(sentence) }
+  }
+
+  expect @respond("send").contains("Your man runs round with it.")
+  taken
+}
+
+// A letter that was sent, and how the model says that its reader felt on finishing it.
+data Sent { sentences: List<Sentence>, reader: Person }
+
+fn expect_reply(received: Received, sent: Sent) {
+  Received { sender, paragraphs } = received
+  admitted = sent.sentences.filter(sentence => sentence.gesture == :admit)
+  answers = paragraphs.filter(text => answers_confession(text, sender))
+  expect answers.size == admitted.size
+  for sentence in admitted {
+    expect answers.count(text => names(text, sentence.incident)) == 1
+  }
+
+  // What's said of each incident is true. Only a forgiveness can go without saying.
+  for sentence in sent.sentences {
+    text = paragraphs.first_where(block => names(block, sentence.incident)) else panic("no answer")
+    grudge = sent.reader.feelings[sentence.incident].grudge
+    is_lost = says(text, sender, :unforgiven) or text.contains("It is the last straw")
+    expect is_lost == (grudge > 1) and says(text, sender, :rankles) == (grudge == 1)
+    expect grudge == 0 or not says(text, sender, :forgiven)
+  }
+
+  some(reaction) = sent.reader.reaction else panic("the model wrote no reply")
+  for incident in reaction.omissions { expect paragraphs.any(text => names(text, incident)) }
+}
+
+table farewell(mood: Mood) -> Cue {
+  :warm    => :warm
+  :civil   => :civil
+  :cold    => :cold
+  :furious => :furious
+}
+
+// Each piece of gossip is reported, and the letter ends in its writer's present mood.
+fn expect_news(received: Received, delivery: Delivery, mood: Mood) {
+  Received { sender, paragraphs } = received
+  for postscript in delivery.postscripts {
+    lead = voices.say(sender, :compared_notes, other: postscript.informant.title)
+    expect paragraphs.any(
+      text => text.contains(lead) and match postscript.news {
+        :learned(incident) => names(text, incident)
+        :exposed(incident, _) => names(text, incident) and says(text, sender, :deceived)
+        :slandered(incident) => names(text, incident) and text.contains("blaming ME")
+      }
+    )
+  }
+
+  last =
+    paragraphs.last_where(text => Mood.all.any(any_mood => says(text, sender, farewell(any_mood))))
+  expect last is some(closing) and says(closing, sender, farewell(mood))
+}
+
+table headline(ending: Ending) -> Str {
+  :triumph          => "A TRIUMPH."
+  :invited          => "YOU ARE INVITED AGAIN."
+  :only_the_duchess => "NOT INVITED. The Duchess would have had you"
+  :only_the_county  => "NOT INVITED. Your friends speak up for you"
+  :exile            => "NEVER INVITED AGAIN."
+}
+
+fn expect_verdict(sunday: Str, plain: Model) {
+  text = sunday.words().list().join(" ")
+  expect Ending.all.filter(ending => text.contains(headline(ending))) == [plain.ending()]
+  for person in plain.people {
+    expect says(text, person.guest, :invitation) == person.invites()
+    expect says(text, person.guest, :rejection) != person.invites()
+  }
+}
+
+// Types a week into the game, and checks all that "wait" prints against the model.
+fn check_transcript(take game: Game, recipe: [Letter]) -> Ending {
+  var plain = Model(game.week.evening, game.week.diary)
+  var unanswered = Map<Guest, Sent>(), morning = ""
+  for day in 0..6 {
+    for letter in recipe.filter(each_one => each_one.day == day) {
+      sentences = game.send_letter(letter)
+      expect (plain.post(letter.reader, sentences else []) is none) == (sentences is not none)
+      if sentences is some(taken) {
+        expect not unanswered.has(letter.reader)
+        unanswered[letter.reader] = Sent {
+          sentences: taken,
+          reader: plain.people[Int(letter.reader)],
+        }
+      }
+    }
+
+    morning = game.respond("wait")
+    post = printed.post_in(morning)
+    deliveries = plain.next_day()
+    expect post.map(received => received.sender) == deliveries.map(delivery => delivery.sender)
+    for index, received in post {
+      sender = received.sender
+      expect_news(received, deliveries[index], plain.people[Int(sender)].mood())
+      if unanswered.swap_remove(sender) is some(sent) {
+        expect_reply(received, sent)
+      } else {
+        expect not received.paragraphs.any(text => answers_confession(text, sender))
+      }
+    }
+  }
+
+  expect unanswered.is_empty() and game.is_finished()
+  expect_verdict(morning, plain)
+  plain.ending()
+}
+
+test "each letter's one reply is printed, and answers every admission" (
+  seed: Int,
+  recipe: List<Letter>,
+) {
+  set_time_limit(120s)
+  _ = check_transcript(Game(seed), recipe)
+  _ = check_transcript(Game(seed), busy_week(seed))
+}
+
+test "the post and the verdict are printed truly in busy weeks, and for every ending" {
+  set_time_limit(120s)
+  ends = List.filled_by(300, seed => check_transcript(Game(seed), busy_week(seed)))
+    + List.filled_by(20, seed => check_transcript(Game(seed), recipes.best_known))
+    + [check_transcript(quiet_game(), [])]
+  expect Ending.all.filter(ending => ends.has(ending)) == Ending.all
 }

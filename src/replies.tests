@@ -1,11 +1,12 @@
 import ./calendar { Meeting }
 import ./fixtures { evening_where, letter_of, week_where }
 import ./letters { Gesture, Sentence }
+import ./printed
 import ./weeks { Week }
 
 fn unwrapped(mail: Mail) -> List<Text> {
   var asides = Asides()
-  mail_text(mail, edit asides).trim().split_text("\n\n").map(block => block.replace("\n", " "))
+  printed.paragraphs_of(mail_text(mail, edit asides))
 }
 
 test "a reply answers what was seen, what was news and what was left out" {
@@ -53,10 +54,7 @@ test "the Duchess answers each sentence about the last straw, and says why it's 
 
 // Whether a paragraph names the incident, and answers a confession.
 fn addresses(paragraph_text: Str, guest: Guest, incident: Incident) -> Bool {
-  answers = List.filled_by(3, turn => say(guest, :admitted, turn))
-    + ["You confess it", "You have confessed it"]
-  paragraph_text.contains(" {incident.name}")
-    and answers.any(answer => paragraph_text.contains(answer))
+  printed.names(paragraph_text, incident) and printed.answers_confession(paragraph_text, guest)
 }
 
 type Slot = Int where 0 <= it < 6

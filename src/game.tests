@@ -1,5 +1,5 @@
 import ./commands { Action }
-import ./evening { View }
+import ./evening { Sighting, View }
 import ./fixtures { busy_week, week_where }
 import ./incidents { Incident }
 import ./letters { Excuse }
@@ -7,7 +7,7 @@ import ./model { Delivery, Feeling, Model, Person }
 import ./printed { Received, answers_confession, names, says }
 import ./verdicts { Ending, Mood }
 import ./voices { Cue }
-import /test/recipes { Letter }
+import /test/recipes { Letter, Slot }
 
 fn quiet_game() -> Game { Game { seed: 0, week: week_where([], :aunt, :quill) } }
 
@@ -284,4 +284,118 @@ test "the post and the verdict are printed truly in busy weeks, and for every en
     + List.filled_by(20, seed => check_transcript(Game(seed), recipes.best_known))
     + [check_transcript(quiet_game(), [])]
   expect Ending.all.filter(ending => ends.has(ending)) == Ending.all
+}
+
+fn expected_entry(feeling: Feeling) -> Text {
+  match feeling {
+    _ if feeling.source is none => "-"
+    _ if feeling.grudge > 0 => "!".repeat(feeling.grudge)
+    Feeling { story: :believed(excuse), .. } => "({excuse.name})"
+    else => "forgiven"
+  }
+}
+
+fn expected_mood(person: Person) -> Text {
+  subjects = Set.of(person.has_read.map(sentence => sentence.incident))
+  is_blamed = person.rumors.any(rumor => rumor.scapegoat == person.guest)
+  is_lost = is_blamed or (person.guest == :duchess and subjects.size >= 6)
+  if is_lost { "lost" } else { person.mood().name }
+}
+
+// `heard` has each guest who has replied, as the model had them when their last letter came.
+fn Game.expect_notes(edit self, heard: Map<Guest, Person>) {
+  notes = @respond("notes")
+  for guest in Guest.all {
+    expect printed.mood_in(notes, guest) == heard.get(guest).map(person => expected_mood(person))
+    for incident in @week.evening.chain {
+      entry = heard.get(guest).map(person => expected_entry(person.feelings[incident])) else "?"
+      expect printed.entry_in(notes, guest, incident) == entry
+    }
+  }
+}
+
+fn check_notes(seed: Int, recipe: [Letter]) {
+  var game = Game(seed), plain = Model(game.week.evening, game.week.diary)
+  var heard = Map<Guest, Person>()
+  for day in 0..6 {
+    game.expect_notes(heard)
+    for letter in recipe.filter(each_one => each_one.day == day) {
+      if game.send_letter(letter) is some(taken) { _ = plain.post(letter.reader, taken) }
+      game.expect_notes(heard)
+    }
+
+    _ = game.respond("wait")
+    for delivery in plain.next_day() {
+      if delivery.reaction is not none or heard.has(delivery.sender) {
+        heard[delivery.sender] = plain.people[Int(delivery.sender)]
+      }
+    }
+  }
+}
+
+test "the notes show each guest as their last letter left them" (seed: Int, recipe: List<Letter>) {
+  set_time_limit(120s)
+  check_notes(seed, recipe)
+  check_notes(seed, busy_week(seed))
+}
+
+// Something that the player isn't told: what a guest saw, or whom Miss Quill visits.
+type Secret = view(Guest, Slot, View?) | visit(Guest)
+
+fn twin_of(week: Week, secret: Secret) -> Week {
+  var evening = copy week.evening, diary = copy week.diary
+  match secret {
+    :view(guest, slot, new_view) => {
+      incident = evening.chain[slot]
+      evening.sightings.retain(seen => seen.guest != guest or seen.incident != incident)
+      if new_view is some(view) { evening.sightings.push(Sighting { guest, incident, view }) }
+    }
+    :visit(companion) => for edit meeting in diary {
+      if meeting.is_secret and meeting.host != companion { meeting.companion = companion }
+    }
+  }
+
+  Week(evening, diary)
+}
+
+// Types the same week into two games that differ by a secret. Until a morning's post tells them
+// apart, nothing else may.
+fn check_secret(seed: Int, secret: Secret) {
+  var game = Game(seed), twin = Game { seed, week: twin_of(game.week, secret) }
+  expect game.opening() == twin.opening()
+  recipe = busy_week(seed)
+  for day in 0..6 {
+    var lines = List<Text>()
+    for letter in recipe.filter(each_one => each_one.day == day) {
+      lines.push("write {letter.reader.name}")
+      lines.extend(letter.worded_for(game.week.evening.chain).map(line_for))
+      lines.extend(["read", "send", "notes"])
+    }
+
+    for guest in Guest.all { lines.extend(["write {guest.name}", "burn"]) }
+    for line in lines + ["story", "guests", "diary"] {
+      expect game.respond(line) == twin.respond(line)
+    }
+
+    morning = game.respond("wait")
+    twin_morning = twin.respond("wait")
+    if game.is_finished() or printed.post_in(morning) != printed.post_in(twin_morning) { return }
+    expect morning == twin_morning
+  }
+}
+
+test "nothing gives a secret away before the post does" (seed: Int, secret: Secret) {
+  set_time_limit(120s)
+  check_secret(seed, secret)
+}
+
+test "the notes are true and no secret leaks, in a hundred busy weeks" {
+  set_time_limit(120s)
+  for seed in 0..100 {
+    check_notes(seed, busy_week(seed))
+    guest = Guest.all[seed % 5]
+    check_secret(seed, :visit(guest))
+    views: List<View?> = [none, :glimpse, :plain]
+    for view in views { check_secret(seed, :view(guest, seed % 6, view)) }
+  }
 }

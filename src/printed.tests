@@ -40,3 +40,16 @@ pub fn answers_confession(text: Str, guest: Guest) -> Bool {
     or text.contains("You confess it")
     or text.contains("You have confessed it")
 }
+
+// What the page that "notes" prints has for one guest and one incident.
+pub fn entry_in(notes: Str, guest: Guest, incident: Incident) -> Text {
+  rows = notes.lines().map(line => line.words().list())
+  row = rows.first_where(words => words.first() == incident.name) else panic("it has no row")
+  row[1 + Int(guest)]
+}
+
+// The word after "was" in the notes' last lines, if they say how the guest felt.
+pub fn mood_in(notes: Str, guest: Guest) -> Text? {
+  (_, rest) = notes.replace("\n", " ").lower_ascii().cut_text("{guest.title.lower_ascii()} was ")
+  "{try (try rest).split_in(ascii_set(" .")).first()}"
+}

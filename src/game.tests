@@ -4,7 +4,7 @@ import ./fixtures { busy_week, week_where }
 import ./incidents { Incident }
 import ./letters { Excuse }
 import ./model { Delivery, Feeling, Model, Person }
-import ./printed { Received, answers_confession, names, says }
+import ./printed { Received, answers_confession, line_for, names, says }
 import ./verdicts { Ending, Mood }
 import ./voices { Cue }
 import /test/recipes { Letter, Slot }
@@ -137,17 +137,6 @@ test "the etiquette warns of the last straw, and the notes record it" {
   expect game.type_in(["wait", "wait", "wait", "notes"]).contains("The Duchess was lost to you")
 }
 
-fn line_for(sentence: Sentence) -> Text {
-  step: Step = match sentence.gesture {
-    :admit => :own_up(sentence.incident)
-    :excuse(excuse) => :plead(sentence.incident, excuse)
-    :blame(scapegoat) => :accuse(sentence.incident, scapegoat)
-    :amends => :pay(sentence.incident)
-  }
-
-  step.line()
-}
-
 // Types a letter and sends it. Returns the sentences that the game took, if it let the letter
 // begin.
 fn Game.send_letter(edit self, letter: Letter) -> List<Sentence>? {
@@ -215,17 +204,9 @@ fn expect_news(received: Received, delivery: Delivery, mood: Mood) {
   expect last is some(closing) and says(closing, sender, farewell(mood))
 }
 
-table headline(ending: Ending) -> Str {
-  :triumph          => "A TRIUMPH."
-  :invited          => "YOU ARE INVITED AGAIN."
-  :only_the_duchess => "NOT INVITED. The Duchess would have had you"
-  :only_the_county  => "NOT INVITED. Your friends speak up for you"
-  :exile            => "NEVER INVITED AGAIN."
-}
-
 fn expect_verdict(sunday: Str, plain: Model) {
   text = sunday.words().list().join(" ")
-  expect Ending.all.filter(ending => text.contains(headline(ending))) == [plain.ending()]
+  expect printed.ending_in(sunday) == plain.ending()
   for person in plain.people {
     expect says(text, person.guest, :invitation) == person.invites()
     expect says(text, person.guest, :rejection) != person.invites()

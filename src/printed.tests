@@ -1,10 +1,23 @@
-// Reads what the game prints. It knows each guest's turns of phrase, and nothing of any week.
+// Reads what the game prints, and words what to type. It knows each guest's turns of phrase, and
+// nothing of any week.
 import ./guests { Guest }
 import ./incidents { Incident }
+import ./letters { Sentence }
+import ./verdicts { Ending }
 import ./voices { Cue }
 
 // Each paragraph is on one line.
 pub data Received { sender: Guest, paragraphs: List<Text> }
+
+pub fn line_for(sentence: Sentence) -> Text {
+  incident = sentence.incident.name
+  match sentence.gesture {
+    :admit => "admit {incident}"
+    :excuse(excuse) => "excuse {incident} {excuse.name}"
+    :blame(scapegoat) => "blame {scapegoat.name} {incident}"
+    :amends => "amends {incident}"
+  }
+}
 
 pub fn paragraphs_of(text: Str) -> List<Text> {
   text.trim().split_text("\n\n").map(block => block.replace("\n", " "))
@@ -35,6 +48,11 @@ pub fn names(text: Str, incident: Incident) -> Bool {
   ["my", "the", "your"].any(whose => text.contains("{whose} {incident.name}"))
 }
 
+pub fn claims_plain_view(text: Str, guest: Guest, incident: Incident) -> Bool {
+  names(text, incident)
+    and ["my", "the", "your"].any(whose => says(text, guest, :saw, "{whose} {incident.name}"))
+}
+
 pub fn answers_confession(text: Str, guest: Guest) -> Bool {
   says(text, guest, :admitted)
     or text.contains("You confess it")
@@ -48,8 +66,25 @@ pub fn entry_in(notes: Str, guest: Guest, incident: Incident) -> Text {
   row[1 + Int(guest)]
 }
 
-// The word after "was" in the notes' last lines, if they say how the guest felt.
-pub fn mood_in(notes: Str, guest: Guest) -> Text? {
-  (_, rest) = notes.replace("\n", " ").lower_ascii().cut_text("{guest.title.lower_ascii()} was ")
+// How the guest felt, if the notes or a fresh sheet say so.
+pub fn mood_in(page: Str, guest: Guest) -> Text? {
+  (_, rest) = page.replace("\n", " ").lower_ascii().cut_text("{guest.title.lower_ascii()} was ")
   "{try (try rest).split_in(ascii_set(" .")).first()}"
+}
+
+table headline(ending: Ending) -> Str {
+  :triumph          => "A TRIUMPH."
+  :invited          => "YOU ARE INVITED AGAIN."
+  :only_the_duchess => "NOT INVITED. The Duchess would have had you"
+  :only_the_county  => "NOT INVITED. Your friends speak up for you"
+  :exile            => "NEVER INVITED AGAIN."
+}
+
+pub fn ending_in(sunday: Str) -> Ending {
+  text = sunday.replace("\n", " ")
+  [ending] = Ending.all.filter(each_one => text.contains(headline(each_one))) else {
+    panic("a week has one ending")
+  }
+
+  ending
 }

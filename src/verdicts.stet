@@ -28,10 +28,20 @@ pub fn mood(mind: Mind) -> Mood {
 }
 
 pub fn is_friend(mind: Mind) -> Bool {
+  // A guest invites you unless they know that you blamed them, or resent more than one point.
+  claim result
+    == ((every accusation in mind.accusations { accusation.scapegoat != mind.guest })
+      and Incident.all.sum(incident => mind.opinion(incident).grudge) <= 1)
+
   // Nobody turns you away without a grievance.
   claim result
     or mind.is_slandered()
     or Incident.all.any(incident => mind.opinion(incident).is_resented())
+
+  // Nobody invites you while they know of something that your letters have left out.
+  claim every incident: Incident {
+    if result and mind.opinion(incident).is_known() { mind.subjects.has(incident) }
+  }
 
   // The Duchess never invites someone whose letters have brought up six incidents.
   claim if mind.guest == :duchess and mind.subjects.size >= 6 { not result }
@@ -39,8 +49,47 @@ pub fn is_friend(mind: Mind) -> Bool {
   mood(mind) is :warm | :civil
 }
 
+spec fn is_invitation(end: Ending) -> Bool { end is :triumph | :invited }
+
+spec fn was_brought_up(week: Week, guest: Guest, incident: Incident) -> Bool {
+  any sent in week.posted {
+    sent.reader == guest and minds.mentions(sent.letter, incident)
+  }
+}
+
 pub fn ending(week: Week) -> Ending {
+  // You need the Duchess and two of the others, and they're enough.
+  claim is_invitation(result)
+    == (is_friend(week.mind(:duchess))
+      and [Guest.colonel, :bishop, :aunt, :quill].count(guest => is_friend(week.mind(guest))) >= 2)
+
+  claim (result == :triumph) == every guest: Guest { is_friend(week.mind(guest)) }
+
+  // You're never invited once your letters to the Duchess have brought up six incidents.
+  claim if Incident.all.count(incident => was_brought_up(week, :duchess, incident)) >= 6 {
+    not is_invitation(result)
+  }
+
+  // Nor once she knows of six, however she came to.
+  claim if Incident.all.count(incident => week.opinion(:duchess, incident).is_known()) >= 6 {
+    not is_invitation(result)
+  }
+
+  spec subjects = week.mind(:duchess).subjects
+  proof count_within(subjects, incident => was_brought_up(week, :duchess, incident))
+  proof count_within(subjects, incident => week.opinion(:duchess, incident).is_known())
   ending_for(Guest.all.filter(guest => is_friend(week.mind(guest))))
+}
+
+// A list that has every incident of some kind is at least as long as their count.
+proof fn count_within(list: [Incident], is_counted: fn(Incident) -> Bool) {
+  claim if every incident: Incident { not is_counted(incident) or list.has(incident) } {
+    Incident.all.count(is_counted) <= list.size
+  }
+
+  if every incident: Incident { not is_counted(incident) or list.has(incident) } {
+    pigeonhole(Incident.all.filter(is_counted), incident => incident, list)
+  }
 }
 
 fn ending_for(friends: [Guest]) -> Ending {

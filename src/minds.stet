@@ -3,7 +3,7 @@ import ./evening { Evening }
 import ./guests { Guest }
 import ./incidents { Incident, incident_count }
 import ./letters { Excuse, Gesture, Sentence }
-import ./opinions { Opinion, Points, Source, may_become }
+import ./opinions { Opinion, Points, Source, Story, may_become }
 
 // What any sentence is worth when it works, and what it's worth when it flatters a weakness.
 const usual_relief: Points = 2
@@ -40,6 +40,15 @@ pub type Mind {
 
   claim if @guest == :duchess and @subjects.size > 5 { @opinions[Int(@subjects[5])].grudge >= 2 }
   claim every at in 0..@subjects.size { not @subjects[..at].has(@subjects[at]) }
+
+  // No excuse is believed for what hasn't been brought up, or for the last straw.
+  claim every incident: Incident {
+    @subjects.has(incident) or @opinions[Int(incident)].story is :unexcused
+  }
+
+  claim if @guest == :duchess and @subjects.size > 5 {
+    @opinions[Int(@subjects[5])].story is :unexcused
+  }
 
 // How one sentence went down.
 pub type Reception =
@@ -89,12 +98,52 @@ pub spec fn accuses(letter: [Sentence], accusation: Accusation) -> Bool {
   }
 }
 
+pub spec fn pleads(letter: [Sentence], incident: Incident, excuse: Excuse) -> Bool {
+  any sentence in letter {
+    sentence.incident == incident and sentence.gesture == :excuse(excuse)
+  }
+}
+
+pub spec fn contradicts(letter: [Sentence], incident: Incident, excuse: Excuse) -> Bool {
+  any sentence in letter {
+    sentence.incident == incident and sentence.gesture is :excuse(other) and other != excuse
+  }
+}
+
+// Whether meeting a guest with this opinion would show the excuse to be false.
+pub spec fn gives_away(theirs: Opinion, excuse: Excuse) -> Bool {
+  theirs.source is some(:witnessed(:plain))
+    or (theirs.story is :believed(other) and other != excuse)
+    or theirs.story is :exposed
+}
+
+spec fn after_meeting(story: Story, theirs: Opinion) -> Story {
+  if story is :believed(excuse) and gives_away(theirs, excuse) { :exposed } else { story }
+}
+
+// All that a letter can do to its reader's story of one incident.
+pub spec fn follows_from(letter: [Sentence], incident: Incident, was: Opinion, now: Story) -> Bool {
+  match (was.story, now) {
+    (:believed(excuse), _) => now
+      == if contradicts(letter, incident, excuse) { :exposed } else { was.story }
+    (:exposed, _) => now is :exposed
+    (:unexcused, :unexcused) => true
+    (:unexcused, :believed(excuse)) => pleads(letter, incident, excuse)
+    (:unexcused, :exposed) => any excuse: Excuse {
+      pleads(letter, incident, excuse)
+        and (was.source is some(:witnessed(:plain)) or contradicts(letter, incident, excuse))
+    }
+  }
+}
+
 pub fn Mind.new(guest: Guest, evening: Evening) -> Mind {
   claim result.guest == guest and result.sentences.is_empty() and result.accusations.is_empty()
   claim every incident: Incident {
     result.opinion(incident).source
       == evening.view(guest, incident).map(view => Source.witnessed(view))
   }
+
+  claim every incident: Incident { result.opinion(incident).story is :unexcused }
 
   var opinions = [Opinion(); incident_count]
   for incident in Incident.all {
@@ -136,12 +185,20 @@ pub fn Mind.read_letter(edit self, letter: [Sentence]) -> Reaction {
     (old @accusations).has(accusation) or accuses(letter, accusation)
   }
 
+  claim every incident: Incident {
+    follows_from(letter, incident, (old self).opinion(incident), @opinion(incident).story)
+  }
+
   on_opening = @opinions
   var remarks = List<Remark>()
   weighed = letter.sorted_by(each_one => weighing_order(each_one.gesture))
   prove every sentence in weighed { letter.has(sentence) }
   prove every sentence in letter { weighed.has(sentence) }
-  for sentence in weighed {
+  for at, sentence in weighed {
+    invariant every incident: Incident {
+      follows_from(weighed[..at], incident, on_opening[Int(incident)], @opinion(incident).story)
+    }
+
     invariant every incident in @subjects {
       (old @subjects).has(incident) or mentions(letter, incident)
     }
@@ -174,6 +231,10 @@ table weighing_order(gesture: Gesture) -> Int {
 
 // `is_settled` says that the incident was forgiven before this letter came, and has stayed so.
 fn Mind.read_sentence(edit self, sentence: Sentence, is_settled: Bool) -> Reception {
+  claim every incident: Incident {
+    follows_from([sentence], incident, (old self).opinion(incident), @opinion(incident).story)
+  }
+
   incident = sentence.incident
   is_stale = @sentences.any(earlier => earlier.gesture == sentence.gesture)
   @sentences.push(sentence)
@@ -287,8 +348,20 @@ pub fn Mind.listen_to(edit self, other: Mind) -> List<News> {
     (old @accusations).has(accusation) or other.accusations.has(accusation)
   }
 
+  // An excuse is exposed just if the other gives it away.
+  claim every incident: Incident {
+    @opinion(incident).story
+      == after_meeting((old self).opinion(incident).story, other.opinion(incident))
+  }
+
   var news = List<News>()
-  for incident in Incident.all {
+  for at, incident in Incident.all {
+    invariant every topic: Incident {
+      story = (old self).opinion(topic).story
+      @opinion(topic).story
+        == if Int(topic) < at { after_meeting(story, other.opinion(topic)) } else { story }
+    }
+
     edit opinion = @opinions[Int(incident)]
     if not opinion.is_known() and other.brings_up(incident) {
       opinion.learn(:told(other.guest), offense(@guest, incident))

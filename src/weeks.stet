@@ -1,9 +1,9 @@
 // The week of letters: what may be posted, when guests meet, and when their replies arrive.
-import ./calendar { Day, Diary, verdict_day }
+import ./calendar { Day, Diary, Meeting, verdict_day }
 import ./evening { Evening }
 import ./guests { Guest, guest_count }
 import ./incidents { Incident }
-import ./letters { Sentence }
+import ./letters { Excuse, Sentence }
 import ./minds { Mind, News, Reaction }
 import ./opinions { Opinion, may_become }
 
@@ -57,6 +57,36 @@ pub type Week {
     }
   }
 
+  // An excuse that's believed stays so until there's cause to expose it, and no longer.
+  claim every method {
+    every guest: Guest, incident: Incident {
+      if (old self).opinion(guest, incident).story is :believed(excuse) {
+        is_exposed = has_read_another(old self, self, guest, incident, excuse)
+          or has_met_a_doubter(old self, self, guest, incident, excuse)
+        @opinion(guest, incident).story == if is_exposed { :exposed } else { :believed(excuse) }
+      }
+    }
+  }
+
+  // A guest only believes an excuse that the player gave them.
+  claim every guest: Guest, incident: Incident {
+    if @opinion(guest, incident).story is :believed(excuse) {
+      was_given(self, guest, incident, excuse)
+    }
+  }
+
+  // A guest who was given no excuse has none to expose.
+  claim every guest: Guest, incident: Incident {
+    if @opinion(guest, incident).story is :exposed {
+      any excuse: Excuse { was_given(self, guest, incident, excuse) }
+    }
+  }
+
+  // A player who keeps to one story, of something that nobody saw plainly, is never caught out.
+  claim every guest: Guest, incident: Incident, excuse: Excuse {
+    if is_watertight(self, incident, excuse) { @opinion(guest, incident).story is not :exposed }
+  }
+
   // A guest's subjects are just what the letters to them have brought up.
   claim every guest: Guest, incident: Incident {
     @minds[Int(guest)].subjects.has(incident) == any sent in @posted {
@@ -81,9 +111,48 @@ spec fn has_grounds(week: Week, guest: Guest, incident: Incident) -> Bool {
 }
 
 spec fn have_met(week: Week, a: Guest, b: Guest) -> Bool {
-  any day in 0..week.day {
-    meeting = week.diary[day]
-    (meeting.host == a and meeting.companion == b) or (meeting.host == b and meeting.companion == a)
+  any day in 0..week.day { is_between(week.diary[day], a, b) }
+}
+
+spec fn is_between(meeting: Meeting, a: Guest, b: Guest) -> Bool {
+  (meeting.host == a and meeting.companion == b) or (meeting.host == b and meeting.companion == a)
+}
+
+spec fn was_given(week: Week, guest: Guest, incident: Incident, excuse: Excuse) -> Bool {
+  any sent in week.posted {
+    sent.reader == guest and minds.pleads(sent.letter, incident, excuse)
+  }
+}
+
+spec fn is_watertight(week: Week, incident: Incident, excuse: Excuse) -> Bool {
+  (every guest: Guest { week.evening.view(guest, incident) is not some(:plain) })
+    and every sent in week.posted { not minds.contradicts(sent.letter, incident, excuse) }
+}
+
+// The two things that can expose an excuse, as a week goes from `before` to `after`.
+spec fn has_read_another(
+  before: Week,
+  after: Week,
+  guest: Guest,
+  incident: Incident,
+  excuse: Excuse,
+) -> Bool {
+  after.posted.size > before.posted.size
+    and after.posted.last() is some(sent)
+    and sent.reader == guest
+    and minds.contradicts(sent.letter, incident, excuse)
+}
+
+spec fn has_met_a_doubter(
+  before: Week,
+  after: Week,
+  guest: Guest,
+  incident: Incident,
+  excuse: Excuse,
+) -> Bool {
+  before.day < after.day and any other: Guest {
+    is_between(before.diary[before.day], guest, other)
+      and minds.gives_away(before.opinion(other, incident), excuse)
   }
 }
 
@@ -207,6 +276,15 @@ pub fn Week.next_day(edit self) -> List<Mail> {
 // first.
 fn Week.spend_afternoon(edit self) {
   require not @is_over()
+
+  // Nobody who comes to the meeting can give a watertight story away.
+  prove every guest: Guest, incident: Incident, excuse: Excuse {
+    opinion = @opinion(guest, incident)
+    if is_watertight(self, incident, excuse) {
+      not opinion.saw_plainly()
+        and (opinion.story is :unexcused or opinion.story == :believed(excuse))
+    }
+  }
 
   meeting = @diary[@day]
   @day += 1

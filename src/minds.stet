@@ -32,6 +32,11 @@ pub type Mind {
     }
   }
 
+  // No accusation is forgotten.
+  claim every method {
+    every accusation in old @accusations { @accusations.has(accusation) }
+  }
+
   // Nothing mends an incident until a letter brings it up, and nothing mends the last straw.
   claim every incident: Incident {
     opinion = @opinions[Int(incident)]
@@ -185,6 +190,21 @@ pub fn Mind.read_letter(edit self, letter: [Sentence]) -> Reaction {
     (old @accusations).has(accusation) or accuses(letter, accusation)
   }
 
+  // Blame is kept to be passed on, believed or not, if it's for something that wasn't yet forgiven.
+  claim every accusation: Accusation {
+    is_heeded =
+      accusation.scapegoat == @guest or not (old self).opinion(accusation.incident).is_forgiven()
+    if is_heeded and accuses(letter, accusation) { @accusations.has(accusation) }
+  }
+
+  // Blame of someone else goes no further, if it's for something that was forgiven and stays so.
+  claim every accusation in @accusations {
+    was = (old self).opinion(accusation.incident)
+    if was.is_forgiven() and @opinion(accusation.incident).story == was.story {
+      accusation.scapegoat == @guest or (old @accusations).has(accusation)
+    }
+  }
+
   claim every incident: Incident {
     follows_from(letter, incident, (old self).opinion(incident), @opinion(incident).story)
   }
@@ -197,6 +217,12 @@ pub fn Mind.read_letter(edit self, letter: [Sentence]) -> Reaction {
   for at, sentence in weighed {
     invariant every incident: Incident {
       follows_from(weighed[..at], incident, on_opening[Int(incident)], @opinion(incident).story)
+    }
+
+    invariant every accusation: Accusation {
+      is_heeded =
+        accusation.scapegoat == @guest or not on_opening[Int(accusation.incident)].is_forgiven()
+      if is_heeded and accuses(weighed[..at], accusation) { @accusations.has(accusation) }
     }
 
     invariant every incident in @subjects {
@@ -213,12 +239,22 @@ pub fn Mind.read_letter(edit self, letter: [Sentence]) -> Reaction {
     remarks.push(Remark { sentence, reception })
   }
 
+  Reaction { remarks, omissions: @bristle_at_omissions() }
+}
+
+// Returns what the guest resents, and no letter has mentioned.
+fn Mind.bristle_at_omissions(edit self) -> List<Incident> {
+  claim every incident: Incident {
+    was = (old self).opinion(incident)
+    @opinion(incident).source == was.source and @opinion(incident).story == was.story
+  }
+
   omissions = Incident.all.filter(incident => {
     @opinion(incident).is_resented() and not mentions(@sentences, incident)
   })
 
   for incident in omissions { @opinions[Int(incident)].bristle() }
-  Reaction { remarks, omissions }
+  omissions
 }
 
 // Stories are weighed first, so that an admission which happens to come before a lie can't hide it.
@@ -233,6 +269,10 @@ table weighing_order(gesture: Gesture) -> Int {
 fn Mind.read_sentence(edit self, sentence: Sentence, is_settled: Bool) -> Reception {
   claim every incident: Incident {
     follows_from([sentence], incident, (old self).opinion(incident), @opinion(incident).story)
+  }
+
+  claim if sentence.gesture is :blame(scapegoat) and (scapegoat == @guest or not is_settled) {
+    @accusations.has(Accusation { incident: sentence.incident, scapegoat })
   }
 
   incident = sentence.incident
@@ -347,6 +387,9 @@ pub fn Mind.listen_to(edit self, other: Mind) -> List<News> {
   claim every accusation in @accusations {
     (old @accusations).has(accusation) or other.accusations.has(accusation)
   }
+
+  // All the blame that the other has read or heard is passed on.
+  claim every accusation in other.accusations { @accusations.has(accusation) }
 
   // An excuse is exposed just if the other gives it away.
   claim every incident: Incident {

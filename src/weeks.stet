@@ -50,6 +50,15 @@ pub type Week {
     }
   }
 
+  // Nobody forgets that they have heard so.
+  claim every method {
+    every guest: Guest {
+      every accusation in (old @minds)[Int(guest)].accusations {
+        @minds[Int(guest)].accusations.has(accusation)
+      }
+    }
+  }
+
   // What's forgiven stays forgiven, unless the excuse that the guest believed is exposed.
   claim every method {
     every guest: Guest, incident: Incident {

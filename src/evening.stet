@@ -45,6 +45,13 @@ pub fn Evening.new(seed: Int) -> Evening {
 }
 
 pub fn Evening.view(self, guest: Guest, incident: Incident) -> View? {
+  // The claims about what a guest witnessed rest on this.
+  claim if result is some(view) {
+    @sightings.has(Sighting { guest, incident, view })
+  } else {
+    every seen in @sightings { seen.guest != guest or seen.incident != incident }
+  }
+
   @sightings.first_where(seen => seen.guest == guest and seen.incident == incident)?.view
 }
 

@@ -104,7 +104,11 @@ pub type Week {
   }
 
   // Every guinea is accounted for.
-  claim 0 <= @purse == starting_purse - @posted.sum(sent => letters.cost(sent.letter))
+  claim 0 <= @purse == 4 - @posted.sum(sent => amends_in(sent.letter))
+
+spec fn amends_in(letter: [Sentence]) -> Int {
+  letter.count(sentence => sentence.gesture is :amends)
+}
 
 spec fn has_grounds(week: Week, guest: Guest, incident: Incident) -> Bool {
   opinion = week.opinion(guest, incident)
@@ -201,6 +205,14 @@ pub fn Week.letters_left(self) -> Int { letters_per_day - @posted.count(sent => 
 pub fn Week.reply_day(self, guest: Guest) -> Day { min(@day + delay(guest), verdict_day) }
 
 pub fn Week.refusal(self, reader: Guest, letter: [Sentence]) -> Refusal? {
+  // The post takes every letter that keeps to the rules, and no other.
+  claim (result is none)
+    == (@day < 6
+      and @posted.count(sent => sent.day == @day) < 2
+      and @desks[Int(reader)].reply is none
+      and amends_in(letter) <= @purse
+      and every sentence in letter { @evening.chain.has(sentence.incident) })
+
   if @is_over() { return :week_over }
   if @letters_left() <= 0 { return :no_more_today }
   if @is_awaiting(reader) { return :awaiting_reply }
@@ -267,9 +279,30 @@ pub fn Week.next_day(edit self) -> List<Mail> {
     }
   }
 
+  // No reply comes twice, or without a letter.
+  claim every guest: Guest { result.count(mail => mail.mind.guest == guest) <= 1 }
+
+  claim every mail in result {
+    identical(mail.reply, (old @desks)[Int(mail.mind.guest)].reply)
+  }
+
+  claim every guest: Guest { (old self).is_awaiting(guest) or not @is_awaiting(guest) }
+
   @spend_afternoon()
   var post = List<Mail>()
-  for guest in Guest.all {
+  for at, guest in Guest.all {
+    invariant every sender: Guest {
+      post.count(mail => mail.mind.guest == sender) <= if Int(sender) < at { 1 } else { 0 }
+    }
+
+    invariant every mail in post {
+      identical(mail.reply, (old @desks)[Int(mail.mind.guest)].reply)
+    }
+
+    invariant every sender: Guest {
+      Int(sender) < at or identical(@desks[Int(sender)].reply, (old @desks)[Int(sender)].reply)
+    }
+
     edit desk = @desks[Int(guest)]
     is_ready = if desk.reply is none { not desk.postscripts.is_empty() } else { desk.due <= @day }
     if is_ready {

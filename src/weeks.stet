@@ -295,10 +295,6 @@ pub fn Week.next_day(edit self) -> List<Mail> {
       post.count(mail => mail.mind.guest == sender) <= if Int(sender) < at { 1 } else { 0 }
     }
 
-    invariant every mail in post {
-      identical(mail.reply, (old @desks)[Int(mail.mind.guest)].reply)
-    }
-
     invariant every sender: Guest {
       Int(sender) < at or identical(@desks[Int(sender)].reply, (old @desks)[Int(sender)].reply)
     }

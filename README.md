@@ -50,13 +50,14 @@ src/minds.stet and src/opinions.stet.
 
 ## The search for a recipe
 A recipe is a week that sends the same letters on every evening, with any admissions, excuses, blame
-and amends. It names an incident by its position in the evening. The best that's been found wins 68
+and amends. It names an incident by its position in the evening. The best that's been found wins 71
 of evenings 0 to 199, against the thoughtful player's 79. It's in test/recipes.stet, and the tests
 play it.
 
-It came from 152 runs of simulated annealing, which tried 216 million weeks, counting repeats. They
-ran on a faster scratch copy of the rules, which isn't kept here. slow/search.stet searches the real
-rules, and found nothing better in 400,000 more, a quarter of them starting from that recipe:
+A recipe that wins 68 came from 152 runs of simulated annealing, which tried 216 million weeks,
+counting repeats. They ran on a faster scratch copy of the rules, which isn't kept here.
+slow/search.stet searches the real rules, and took that recipe to 71. It found nothing better in
+400,000 more weeks that started from there:
 
     stet build slow/search.stet -o tmp/search
     tmp/search --steps 100000    # about five minutes

@@ -109,9 +109,9 @@ pub const five_of_six: List<Letter> = [
   },
 ]
 
-// The best that any search has found. It has Miss Quill and Aunt Lavinia spread everything but the
-// Bishop's loss, so that the rest shocks nobody by Friday.
-pub const best_known: List<Letter> = [
+// Has Miss Quill and Aunt Lavinia spread everything but the Bishop's loss, so that the rest shocks
+// nobody by Friday.
+pub const spread_the_news: List<Letter> = [
   Letter {
     day: 0,
     reader: :quill,
@@ -201,6 +201,118 @@ pub const best_known: List<Letter> = [
       (2, :blame(:quill)),
       (3, :admit),
       (5, :admit),
+    ],
+  },
+]
+
+// The best that any search has found. It was reached from `spread_the_news`.
+pub const best_known: List<Letter> = [
+  Letter {
+    day: 0,
+    reader: :quill,
+    sentences: [
+      (1, :blame(:quill)),
+      (3, :blame(:aunt)),
+      (4, :admit),
+      (2, :blame(:quill)),
+      (5, :admit),
+      (2, :admit),
+    ],
+  },
+  Letter {
+    day: 0,
+    reader: :aunt,
+    sentences: [
+      (4, :amends),
+      (4, :excuse(:fever)),
+      (5, :blame(:aunt)),
+      (4, :admit),
+      (3, :excuse(:wasp)),
+      (0, :blame(:aunt)),
+      (2, :excuse(:wasp)),
+      (3, :excuse(:love)),
+      (5, :admit),
+      (1, :blame(:quill)),
+      (3, :admit),
+    ],
+  },
+  Letter {
+    day: 1,
+    reader: :quill,
+    sentences: [
+      (4, :amends),
+      (4, :excuse(:wound)),
+      (4, :admit),
+      (4, :excuse(:love)),
+      (2, :blame(:quill)),
+      (5, :excuse(:wound)),
+      (0, :blame(:quill)),
+      (0, :admit),
+      (3, :excuse(:love)),
+      (1, :admit),
+    ],
+  },
+  Letter {
+    day: 4,
+    reader: :colonel,
+    sentences: [
+      (4, :excuse(:wound)),
+      (5, :admit),
+      (1, :admit),
+      (4, :amends),
+      (4, :admit),
+      (3, :admit),
+      (0, :admit),
+    ],
+  },
+  Letter {
+    day: 4,
+    reader: :duchess,
+    sentences: [
+      (1, :blame(:quill)),
+      (0, :amends),
+      (3, :admit),
+      (2, :admit),
+      (5, :blame(:aunt)),
+      (1, :admit),
+      (5, :admit),
+      (0, :admit),
+    ],
+  },
+  Letter {
+    day: 5,
+    reader: :colonel,
+    sentences: [
+      (2, :blame(:bishop)),
+      (4, :admit),
+      (3, :blame(:quill)),
+      (2, :admit),
+      (5, :admit),
+      (5, :excuse(:wasp)),
+      (3, :excuse(:fever)),
+      (3, :admit),
+      (1, :excuse(:love)),
+      (5, :excuse(:wound)),
+      (1, :admit),
+      (1, :blame(:aunt)),
+      (0, :blame(:quill)),
+      (3, :excuse(:love)),
+      (5, :blame(:duchess)),
+      (0, :blame(:duchess)),
+      (1, :blame(:bishop)),
+    ],
+  },
+  Letter {
+    day: 5,
+    reader: :bishop,
+    sentences: [
+      (1, :admit),
+      (2, :blame(:aunt)),
+      (0, :admit),
+      (3, :admit),
+      (5, :admit),
+      (2, :admit),
+      (2, :excuse(:wound)),
     ],
   },
 ]

@@ -24,29 +24,47 @@ Type one command on each line. `help` lists them all, with the etiquette. With `
     notes
 
 ## What's proved
-These hold for any evening and any letters. The claims are in src/weeks.stet, and rest on
-src/minds.stet and src/opinions.stet.
+These hold for any evening and any letters, unless the program panics. The claims are in
+src/weeks.stet, src/minds.stet and src/verdicts.stet. They stop at what the guests think and what the
+post holds, so all that's typed or printed is only tested.
 - A guest resents an incident only if they witnessed it, were told by a guest who already knew and
-  whom they have met, or read of it in a letter that you sent them. Nobody hears that you blamed
-  someone unless a letter of yours did. Nobody turns you away without a grievance.
-- A forgiven incident stays forgiven, unless an excuse that the guest had believed for it is marked
-  as exposed. What exposes an excuse is only tested.
-- The Duchess never invites you once your letters to her have brought up six incidents. That claim
-  is in src/verdicts.stet. That she forgives five, and says why she won't forgive the sixth, is only
+  whom they have met, or read of it in a letter that you sent them.
+- A forgiven incident stays forgiven, unless an excuse that you gave that guest for it is exposed.
+- An excuse that was believed is exposed if, and only if, you give that guest another for the same
+  incident, or they meet a guest who had a plain view, believes another or has found one out. If you
+  keep to one excuse for something that nobody saw plainly, it's never exposed. Which excuses are
+  believed in the first place is only tested.
+- Nobody hears that you blamed someone unless a letter of yours did, and nobody forgets it. A reader
+  keeps the blame to pass on, believed or not, if they hadn't forgiven the incident or it falls on
+  themselves. They ignore other blame while the incident stays forgiven. A guest who listens to
+  another hears all the blame that they have kept. That blame travels at each meeting in the diary
+  is only tested.
+- A guest invites you if, and only if, they don't know that you blamed them and resent at most one
+  point. The ending is an invitation if, and only if, the Duchess and two others do.
+- The ending is never an invitation once your letters to the Duchess have brought up six incidents,
+  or she knows of six. That she forgives five, and says why she won't forgive the sixth, is only
   tested.
-- A posted letter's reply holds a remark for each of its sentences, is handed over unchanged, and
-  isn't outstanding at the verdict. Putting those remarks into words is only tested.
-- The purse never goes below zero, and falls by just the amends that were sent. A letter that the
-  post refuses changes nothing.
+- A posted letter gets one reply, which holds a remark for each of its sentences, is handed over
+  unchanged, and isn't outstanding at the verdict. The day on which it comes is only tested.
+- The purse never goes below zero, and falls by just the amends that were sent. The post takes every
+  letter that keeps to the rules, and one that it refuses changes nothing.
 
 ## What's only tested
-- The printed reply names and answers every admission, over generated weeks.
-- How much each sentence helps or hurts, what guests pass on, and the endings.
-- What you remember of the evening is true, and the notes show nothing before the post does.
+- How much each sentence helps or hurts, which incidents guests pass on, when the post comes, and
+  the ways to lose. Over a thousand whole weeks are compared, at every step, with a plain model of
+  NOTES.md in src/model.tests.
+- What "wait" prints, in drawn weeks that are typed into the game. Each reply names and answers every
+  admission, and the gossip, the moods and the verdict agree with the model.
+- The notes show each guest as their last letter left them. Two games that differ by one sighting,
+  or by whom Miss Quill visits, print the same until their post differs.
+- What you remember of the evening is true.
 - Reading commands, and that no sequence of them crashes the game.
-- The balance, over evenings 0 to 199. A simple but thoughtful player wins 79 of them, and meets
-  every ending. Silence and excusing everything each win at most 4. Confessing everything wins at
-  most 20, in weeks with generated readers, days and amends.
+- The balance, over evenings 0 to 199. A simple but thoughtful player, who has only the printed text
+  to go on, wins 79 of them and meets every ending. Silence and excusing everything each win at
+  most 4. Confessing everything wins at most 20, in weeks with generated readers, days and amends.
+
+No rule is left to a check at run time. An index or a sum that the compiler can't prove safe keeps a
+guard, and it isn't proved that those never fail.
 
 ## The search for a recipe
 A recipe is a week that sends the same letters on every evening, with any admissions, excuses, blame

@@ -35,8 +35,8 @@ None.
 - An excuse is exposed at once if its reader believes another for that incident, or had a plain view
   and still resents it. One that's believed is exposed when its reader meets a guest who had a plain
   view, believes another, or has found one out. An excuse that was wasted exposes nothing later.
-- Exposure puts the incident back to at least its cost of 2 or 4, and adds 1. It may then be admitted
-  again, even in the letter that exposed it, but not excused.
+- Exposure puts the incident back to at least its cost of 2 or 4, and adds 1. It may then be
+  admitted again, even in the letter that exposed it, but not excused.
 - Blame adds 1 with a guest who had a plain view and still resents the incident, unless it falls on
   their enemy or on a scapegoat that they've had before.
 - Blame is passed on, believed or not. But if the incident was forgiven before the letter came, and
@@ -46,6 +46,7 @@ None.
 - At a meeting, guests pass on the incidents that they resent, or have heard someone blamed for.
 - Two letters may go each day, and none to a guest whose reply you're waiting for. A letter may be
   empty. It's read at once, before that afternoon's meeting.
-- A reply takes 1 to 3 days, but comes by Sunday. Gossip that's heard meanwhile becomes a postscript.
-  Later gossip comes as a note. A guest who has had no letter writes only about being blamed.
+- A reply takes 1 to 3 days, but comes by Sunday. Gossip that's heard meanwhile becomes a
+  postscript. Later gossip comes as a note. A guest who has had no letter writes only about being
+  blamed.
 - A game isn't saved. The end of the input ends it, with exit code 0.

@@ -25,8 +25,8 @@ Type one command on each line. `help` lists them all, with the etiquette. With `
 
 ## What's proved
 These hold for any evening and any letters, unless the program panics. The claims are in
-src/weeks.stet, src/minds.stet and src/verdicts.stet. They stop at what the guests think and what the
-post holds, so all that's typed or printed is only tested.
+src/weeks.stet, src/minds.stet and src/verdicts.stet. They stop at what the guests think and what
+the post holds, so all that's typed or printed is only tested.
 - A guest resents an incident only if they witnessed it, were told by a guest who already knew and
   whom they have met, or read of it in a letter that you sent them.
 - A forgiven incident stays forgiven, unless an excuse that you gave that guest for it is exposed.
@@ -53,8 +53,8 @@ post holds, so all that's typed or printed is only tested.
 - How much each sentence helps or hurts, which incidents guests pass on, when the post comes, and
   the ways to lose. Over a thousand whole weeks are compared, at every step, with a plain model of
   NOTES.md in src/model.tests.
-- What "wait" prints, in drawn weeks that are typed into the game. Each reply names and answers every
-  admission, and the gossip, the moods and the verdict agree with the model.
+- What "wait" prints, in drawn weeks that are typed into the game. Each reply names and answers
+  every admission, and the gossip, the moods and the verdict agree with the model.
 - The notes show each guest as their last letter left them. Two games that differ by one sighting,
   or by whom Miss Quill visits, print the same until their post differs.
 - What you remember of the evening is true.
@@ -63,8 +63,8 @@ post holds, so all that's typed or printed is only tested.
   to go on, wins 79 of them and meets every ending. Silence and excusing everything each win at
   most 4. Confessing everything wins at most 20, in weeks with generated readers, days and amends.
 
-No rule is left to a check at run time. An index or a sum that the compiler can't prove safe keeps a
-guard, and it isn't proved that those never fail.
+No rule is left to a check at run time. An index, a sum or a `require` that the compiler can't prove
+safe keeps a guard, and it isn't proved that those never fail.
 
 ## The search for a recipe
 A recipe is a week that sends the same letters on every evening, with any admissions, excuses, blame

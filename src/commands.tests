@@ -13,6 +13,11 @@ test "commands may be terse, or in something like English" {
   expect parse("post the letter") == :plain(:send)
 }
 
+test "Aunt Lavinia's shawl is a shawl, and not Aunt Lavinia" {
+  expect parse("admit Aunt Lavinia's shawl") == :add(letter_of([(:shawl, :admit)]))
+  expect parse("blame the trousers on Aunt Lavinia's pug") fails :usage(_)
+}
+
 test "nothing is guessed" {
   expect parse("admit trousers and triffle") fails :unknown_word("triffle")
   expect parse("grovel") fails :unknown_word("grovel")

@@ -45,3 +45,28 @@ test "every sentence can be typed" (sentence: Sentence) {
 
   expect parse("{words} {sentence.incident.name}") == :add([sentence])
 }
+
+// Each way to name an incident, with and without its owner's title.
+fn names_for(incident: Incident) -> List<Text> {
+  var owners: List<Text> = ["the", "my", "your"]
+  if incident.owner is some(owner) { owners.extend(["{owner.title}'s", "{owner.title}’s"]) }
+  owners.map(whose => "{whose} {incident.name}")
+}
+
+test "a command may name things as the game does, and an owner is never taken for a scapegoat" {
+  incident = each(Incident.all)
+  thing = each(names_for(incident))
+  expect parse("admit {thing}") == :add(letter_of([(incident, :admit)]))
+  expect parse("offer amends for {thing}") == :add(letter_of([(incident, :amends)]))
+  expect parse("blame the trousers on {thing}") fails :usage(_)
+  for excuse in Excuse.all {
+    expect parse("plead {excuse.title} for {thing}")
+      == :add(letter_of([(incident, :excuse(excuse))]))
+  }
+
+  for guest in Guest.all {
+    blame = Command.add(letter_of([(incident, :blame(guest))]))
+    expect parse("blame {guest.title} for {thing}") == blame
+    expect parse("blame {thing} on {guest.title}") == blame
+  }
+}

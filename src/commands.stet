@@ -31,8 +31,10 @@ table usual_word(word: Str) -> Str {
 
 // A possessive, as in "the Colonel's trifle", adds nothing.
 fn keywords(line: Str) -> List<Text> {
+  // Aunt Lavinia has to be one word, or half of her possessive would be left behind.
+  spelled = line.lower_ascii().words().list().join(" ").replace("aunt lavinia", "aunt")
   var words = List<Text>()
-  for typed in line.lower_ascii().replace(",", " ").replace("’", "'").words() {
+  for typed in spelled.replace(",", " ").replace("’", "'").words() {
     word = typed.trim_chars(".")
     if word.is_empty() or word.ends_with("'s") or filler.has(word) { continue }
     words.push(usual_word(word))

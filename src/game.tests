@@ -46,6 +46,8 @@ test "a refusal says why, and changes nothing" {
     ("write aunt;admit hat", "admit pug hat", "says that already"),
     ("write aunt;admit hat", "wait", "still on the desk"),
     ("write aunt;admit hat", "write quill", "still on the desk"),
+    ("write aunt;admit hat", "send the Bishop's letter", "The correct form is: send"),
+    ("write aunt;admit hat", "burn the Bishop's letter", "The correct form is: burn"),
     ("write aunt;amends hat pug bust harp", "amends trifle", "haven't the guineas"),
     ("write aunt;send", "write aunt", "before one has been answered"),
     ("write aunt;send;write quill;send", "write bishop", "no more today"),

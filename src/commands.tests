@@ -70,3 +70,18 @@ test "a command may name things as the game does, and an owner is never taken fo
     expect parse("blame {thing} on {guest.title}") == blame
   }
 }
+
+test "a possessive that owns no incident is never ignored" {
+  command = each(
+    Action.all.map(action => "{action.name}")
+      + ["write aunt", "admit hat", "excuse hat wasp", "blame aunt hat", "amends hat"]
+  )
+
+  _ = parse(command)
+  owners = Guest.all.map(guest => "{guest.title}")
+    + Incident.all.map(incident => "the {incident.name}")
+    + ["nobody"]
+  for owner in owners {
+    for rest in ["", " letter"] { expect parse("{command} {owner}'s{rest}") fails _ }
+  }
+}

@@ -29,14 +29,21 @@ table usual_word(word: Str) -> Str {
   else              => word
 }
 
-// A possessive, as in "the Colonel's trifle", adds nothing.
 fn keywords(line: Str) -> List<Text> {
   // Aunt Lavinia has to be one word, or half of her possessive would be left behind.
   spelled = line.lower_ascii().words().list().join(" ").replace("aunt lavinia", "aunt")
   var words = List<Text>()
   for typed in spelled.replace(",", " ").replace("’", "'").words() {
     word = typed.trim_chars(".")
-    if word.is_empty() or word.ends_with("'s") or filler.has(word) { continue }
+    if word.is_empty() or filler.has(word) { continue }
+
+    // An incident's owner, as in "the Colonel's trifle", adds nothing.
+    if Incident.from_name(word) is not none
+        and words.last() is some(last)
+        and last.ends_with("'s") {
+      _ = words.pop()
+    }
+
     words.push(usual_word(word))
   }
 

@@ -41,6 +41,7 @@ test "a refusal says why, and changes nothing" {
     ("diary", "send", "no letter in hand"),
     ("diary", "grovel", "Complete Letter-Writer"),
     ("write aunt", "excuse hat", "wasp, wound, fever or love"),
+    ("write aunt", "admit the hat and plead a wasp", "one command on each line"),
     ("write aunt", "undo", "blank already"),
     ("write aunt", "admit hat orchid", "Nothing happened to any orchid"),
     ("write aunt;admit hat", "admit pug hat", "says that already"),

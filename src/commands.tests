@@ -85,3 +85,20 @@ test "a possessive that owns no incident is never ignored" {
     for rest in ["", " letter"] { expect parse("{command} {owner}'s{rest}") fails _ }
   }
 }
+
+test "a word is called unknown only if it was typed, and no command has it" {
+  known = Action.all.map(action => "{action.name}")
+    + Guest.all.map(guest => "{guest.name}")
+    + Incident.all.map(incident => "{incident.name}")
+    + Excuse.all.map(excuse => "{excuse.name}")
+    + "write admit confess excuse plead blame amends post next sleep exit lavinia".words()
+      .map(word => "{word}")
+  first = each(known + ["grovel"])
+  for second in known + ["grovel", ""] {
+    line = "{first} {second}"
+    _ = parse(line) catch e {
+      if e is :unknown_word(word) { expect word == "grovel" and line.contains(word) }
+      continue
+    }
+  }
+}

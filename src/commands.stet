@@ -10,7 +10,7 @@ pub type Command = write(Guest) | add(List<Sentence>) | plain(Action)
 // The commands that are a single word.
 pub type Action = undo | read | send | burn | wait | story | guests | diary | notes | help | quit
 
-pub type Mistake = unknown_word(Text) | usage(Text)
+pub type Mistake = unknown_word(Text) | misplaced_word | usage(Text)
 
 data Nouns { guests: List<Guest> = [], incidents: List<Incident> = [], excuses: List<Excuse> = [] }
 
@@ -50,7 +50,15 @@ fn keywords(line: Str) -> List<Text> {
   words
 }
 
-fn unknown(word: Str) -> Mistake { :unknown_word(printf.replace_control_chars(word)) }
+// What's wrong with a word that has no meaning where it stands.
+fn unexpected(word: Str) -> Mistake {
+  is_verb = Action.from_name(word) is not none or usage_of(word) is not none
+  is_noun = Guest.from_name(word) is not none
+    or Incident.from_name(word) is not none
+    or Excuse.from_name(word) is not none
+  if is_verb or is_noun { return :misplaced_word }
+  :unknown_word(printf.replace_control_chars(word))
+}
 
 fn nouns_in(words: [Text]) -> Nouns {
   var nouns = Nouns {}
@@ -60,7 +68,7 @@ fn nouns_in(words: [Text]) -> Nouns {
     } else if Incident.from_name(word) is some(incident) {
       nouns.incidents.push_unique(incident)
     } else {
-      nouns.excuses.push_unique(Excuse.from_name(word) else fail unknown(word))
+      nouns.excuses.push_unique(Excuse.from_name(word) else fail unexpected(word))
     }
   }
 
@@ -80,7 +88,7 @@ pub fn parse(line: Str) -> Command {
     return :plain(action)
   }
 
-  usage = usage_of(verb) else fail unknown(verb)
+  usage = usage_of(verb) else fail unexpected(verb)
   nouns = nouns_in(words[1..])
   match (verb[..], nouns.guests[..], nouns.excuses[..]) {
     ("write", [guest], []) if nouns.incidents.is_empty() => :write(guest)

@@ -177,6 +177,7 @@ fn mistake_text(mistake: Mistake) -> Text {
   match mistake {
     :unknown_word(word) =>
       "\"{word}\" is not in your Complete Letter-Writer. Type \"help\" for what is."
+    :misplaced_word => "Give one command on each line, with its verb first. \"help\" lists them."
     :usage(usage) => "The correct form is: {usage}"
   }
 }

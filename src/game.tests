@@ -123,6 +123,16 @@ test "the notes show what the post has said, and nothing sooner" {
     .contains("Aunt Lavinia was furious. Unforgiven: bust !!!!!, pug !! (admitted), harp !!!")
 }
 
+test "the notes and a fresh sheet recall that a guest wrote to complain of being blamed" {
+  var game = Game { seed: 0, week: week_where([], :colonel, :bishop) }
+  morning = game.type_in(["write colonel", "blame bishop hat", "send", "wait"])
+  expect morning.contains("From the Bishop:") and morning.contains("I shall never forgive")
+  expect game.type_in(["notes"]).contains("The Bishop was lost to you for good.")
+  sheet = game.type_in(["write bishop"])
+  expect sheet.contains("The Bishop was lost to you for good.") and sheet.contains("his spectacles")
+  expect not sheet.contains("Unforgiven")
+}
+
 test "confessing everything at the last minute loses evening 9" {
   everything = "admit trousers bust trifle shawl hat harp"
   var game = Game(9)

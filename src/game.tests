@@ -296,33 +296,41 @@ fn expected_mood(person: Person) -> Text {
   if is_lost { "lost" } else { person.mood().name }
 }
 
-// `heard` has each guest who has replied, as the model had them when their last letter came.
-fn Game.expect_notes(edit self, heard: Map<Guest, Person>) {
+// `heard` has each guest who has written, as the model had them when their last letter came. Only
+// those in `replied` have said all that they know.
+fn Game.expect_notes(edit self, heard: Map<Guest, Person>, replied: Set<Guest>) {
   notes = @respond("notes")
   for guest in Guest.all {
-    expect printed.mood_in(notes, guest) == heard.get(guest).map(person => expected_mood(person))
+    mood = heard.get(guest).map(person => expected_mood(person))
+    expect printed.mood_in(notes, guest) == mood
     for incident in @week.evening.chain {
-      entry = heard.get(guest).map(person => expected_entry(person.feelings[incident])) else "?"
+      entry = if replied.has(guest) { expected_entry(heard[guest].feelings[incident]) } else { "?" }
       expect printed.entry_in(notes, guest, incident) == entry
+    }
+
+    sheet = @respond("write {guest.name}")
+    if sheet.starts_with("You take a fresh sheet") {
+      expect printed.mood_in(sheet, guest) == mood
+      expect replied.has(guest) or not sheet.contains("Unforgiven")
+      _ = @respond("burn")
     }
   }
 }
 
 fn check_notes(seed: Int, recipe: [Letter]) {
   var game = Game(seed), plain = Model(game.week.evening, game.week.diary)
-  var heard = Map<Guest, Person>()
+  var heard = Map<Guest, Person>(), replied = Set<Guest>()
   for day in 0..6 {
-    game.expect_notes(heard)
+    game.expect_notes(heard, replied)
     for letter in recipe.filter(each_one => each_one.day == day) {
       if game.send_letter(letter) is some(taken) { _ = plain.post(letter.reader, taken) }
-      game.expect_notes(heard)
+      game.expect_notes(heard, replied)
     }
 
     _ = game.respond("wait")
     for delivery in plain.next_day() {
-      if delivery.reaction is not none or heard.has(delivery.sender) {
-        heard[delivery.sender] = plain.people[Int(delivery.sender)]
-      }
+      heard[delivery.sender] = plain.people[Int(delivery.sender)]
+      if delivery.reaction is not none { replied.add(delivery.sender) }
     }
   }
 }

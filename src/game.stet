@@ -100,8 +100,8 @@ fn Game.begin(edit self, reader: Guest) -> Text {
   @check_desk_is_clear()
   if @week.refusal(reader, []) is some(reason) { fail reason }
   @draft = Draft { reader }
-  memory =
-    @notebook.reminder(reader) else briefing.recollection(@week.evening.recollections[Int(reader)])
+  recollection = briefing.recollection(@week.evening.recollections[Int(reader)])
+  memory = @notebook.reminder(reader, recollection)
   incidents = @week.evening.chain.map(incident => incident.name).join(", ")
   paragraph("You take a fresh sheet. {memory}\nOn your conscience: {incidents}.")
 }

@@ -107,7 +107,9 @@ test "the notes show what the post has said, and nothing sooner" {
   _ = game.type_in([
     "write aunt", "admit pug", "excuse hat wasp", "blame quill bust", "send", "wait",
   ])
-  expect game.respond("notes") == blank  // Miss Quill has complained, but the reply isn't due.
+
+  // Miss Quill has complained, but the reply isn't due.
+  expect game.respond("notes") == "{blank}\nMiss Quill was lost to you for good.\n"
   _ = game.respond("wait")
   rows = game.respond("notes").lines().map(line => line.words().list().join(" "))
   expect rows[3..9] == [

@@ -10,20 +10,21 @@ import ./weeks { Mail }
 
 const key = "Each ! is a measure of resentment. A sentence that works removes two, or three if it flatters, and a guest will overlook one in all. A - is something that they didn't know of, and (wasp) is forgiven on that excuse."
 
-pub type Notebook { last_heard: Map<Guest, Mind> = Map() }
+pub type Notebook { last_heard: Map<Guest, Mind> = Map(), replied: Set<Guest> = Set() }
 
 pub fn Notebook.new() -> Notebook { Notebook {} }
 
 // A guest's first reply shows all that they know, and later post shows each change. A note from
-// someone who has never replied shows too little to record.
+// someone who has never replied shows only their mood.
 pub fn Notebook.record(edit self, mail: Mail) {
   guest = mail.mind.guest
-  if mail.reply is not none or @last_heard.has(guest) { @last_heard[guest] = mail.mind }
+  @last_heard[guest] = mail.mind
+  if mail.reply is not none { @replied.add(guest) }
 }
 
 pub fn Notebook.page(self, chain: [Incident]) -> Text {
   grid = epilogue.incident_grid(chain, (guest, incident) => {
-    if @last_heard.get(guest) is some(mind) { entry(mind.opinion(incident)) } else { "?" }
+    if @replied.has(guest) { entry(@last_heard[guest].opinion(incident)) } else { "?" }
   })
 
   moods = @last_heard.map((_, mind) => mood_text(mind)).join(" ")
@@ -31,9 +32,11 @@ pub fn Notebook.page(self, chain: [Incident]) -> Text {
   "YOUR NOTES, FROM THEIR LAST LETTERS\n\n{grid}\n{paragraph(footnotes.trim_end())}"
 }
 
-// What's still open between the player and one guest, for when they begin another letter.
-pub fn Notebook.reminder(self, guest: Guest) -> Text? {
-  mind = try @last_heard.get(guest)
+// What's still open between the player and one guest, for when they begin a letter. Until the
+// guest has replied, the player's `recollection` of them has to do.
+pub fn Notebook.reminder(self, guest: Guest, recollection: Str) -> Text {
+  mind = @last_heard.get(guest) else return recollection
+  if not @replied.has(guest) { return "{mood_text(mind)} {recollection}" }
   var grievances = List<Text>()
   for incident in Incident.all {
     opinion = mind.opinion(incident)

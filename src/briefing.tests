@@ -23,4 +23,5 @@ test "the etiquette says what exposes an excuse, and when blame is repeated" {
   page = help().words().list().join(" ")
   expect page.contains("had a plain view, believes a different one, or has found you out.")
   expect page.contains("believed or not, unless the thing was forgiven already.")
+  expect page.contains("Blame of the reader is repeated even then.")
 }

@@ -240,6 +240,13 @@ pub fn Week.post(edit self, reader: Guest, letter: [Sentence]) {
     if (old self).is_awaiting(guest) { identical(@desks[Int(guest)], (old @desks)[Int(guest)]) }
   }
 
+  // Nobody else answers the letter, or is moved by it.
+  claim every guest: Guest {
+    guest == reader
+      or (identical(@desks[Int(guest)], (old @desks)[Int(guest)])
+        and identical(@minds[Int(guest)], (old @minds)[Int(guest)]))
+  }
+
   if @refusal(reader, letter) is some(reason) { fail reason }
   @purse -= letters.cost(letter)
   @posted.push(Posted { reader, day: @day, letter })

@@ -36,9 +36,8 @@ the post holds, so all that's typed or printed is only tested.
   believed in the first place is only tested.
 - Nobody hears that you blamed someone unless a letter of yours did, and nobody forgets it. A reader
   keeps the blame to pass on, believed or not, if they hadn't forgiven the incident or it falls on
-  themselves. They ignore other blame while the incident stays forgiven. A guest who listens to
-  another hears all the blame that they have kept. That blame travels at each meeting in the diary
-  is only tested.
+  themselves. They ignore other blame while the incident stays forgiven. At each meeting in the
+  diary, both guests hear all the blame that the other has kept.
 - A guest invites you if, and only if, they don't know that you blamed them and resent at most one
   point. The ending is an invitation if, and only if, the Duchess and two others do.
 - The ending is never an invitation once your letters to the Duchess have brought up six incidents,

@@ -269,6 +269,15 @@ pub fn Week.next_day(edit self) -> List<Mail> {
     }
   }
 
+  // The two who meet each hear all the blame that the other has kept.
+  claim every guest: Guest, other: Guest {
+    if is_between(@diary[old @day], guest, other) {
+      every accusation in (old @minds)[Int(other)].accusations {
+        @minds[Int(guest)].accusations.has(accusation)
+      }
+    }
+  }
+
   // No reply is outstanding at the verdict.
   claim if @is_over() {
     every guest: Guest { not @is_awaiting(guest) }

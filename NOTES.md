@@ -1,7 +1,16 @@
 # Notes
 
 ## Open questions
-None.
+1. Should an evening be allowed that can't be won? If the Duchess noticed all six incidents, no
+   letter can help, and the player isn't told. That's so on 69 of the 100,000 evenings that a new
+   game draws from, such as `--seed 476`. The alternative is to make her miss one on those evenings.
+2. Should being caught in a lie ever pay? Exposure adds 1, but lets the incident be admitted again,
+   which removes 2. With `--seed 7`, admit the orchid to the Colonel. A second letter that pleads a
+   wasp and admits it leaves 3 points, but one that also pleads love is exposed, and leaves 2. The
+   alternative is for exposure to take back what the excuse and the admission had removed, which
+   would change the balance.
+3. Is Miss Quill's secret meant to be a puzzle? From Monday to Friday each guest is visited once, so
+   the diary always gives away whom she visits. The alternative is to draw that guest separately.
 
 ## Rules that must always hold
 1. A guest resents only what they witnessed, were told by a guest who knew, or read in my letters.
@@ -24,6 +33,7 @@ None.
 - A sentence that works removes 2. A guest's favorite excuse, or blaming their enemy, removes 3. An
   incident is forgiven at 0, and a guest invites you if their total is at most 1.
 - A guest's letters are warm at a total of 0, civil at 1, cold up to 4, and otherwise furious.
+  They're always furious once the guest knows that you blamed them.
 - The sixth incident that your letters mention to the Duchess is the last straw. No sentence about
   it works, then or later. An excuse for it goes unread, so can't be exposed, but amends are still
   paid and blame is still passed on. The other five are treated as usual.
@@ -38,7 +48,7 @@ None.
 - Exposure puts the incident back to at least its cost of 2 or 4, and adds 1. It may then be
   admitted again, even in the letter that exposed it, but not excused.
 - Blame adds 1 with a guest who had a plain view and still resents the incident, unless it falls on
-  their enemy or on a scapegoat that they've had before.
+  themselves, on their enemy or on a scapegoat that they've had before.
 - Blame is passed on, believed or not. But if the incident was forgiven before the letter came, and
   stays so, the blame is ignored and goes no further, unless it falls on the reader.
 - A guest who reads or hears that you blamed them never invites you. Blame isn't an excuse, so its
@@ -48,5 +58,7 @@ None.
   empty. It's read at once, before that afternoon's meeting.
 - A reply takes 1 to 3 days, but comes by Sunday. Gossip that's heard meanwhile becomes a
   postscript. Later gossip comes as a note. A guest who has had no letter writes only about being
-  blamed.
+  blamed. The notes then show that guest as lost, but not what they know.
+- A command may give an incident's owner, as in "Aunt Lavinia's pug". Any other possessive is
+  refused, as in "send the Bishop's letter".
 - A game isn't saved. The end of the input ends it, with exit code 0.

@@ -55,7 +55,8 @@ the post holds, so all that's typed or printed is only tested.
 - What "wait" prints, in drawn weeks that are typed into the game. Each reply names and answers
   every admission, and the gossip, the moods and the verdict agree with the model.
 - The notes show each guest as their last letter left them. Two games that differ by one sighting,
-  or by whom Miss Quill visits, print the same until their post differs.
+  or by whom Miss Quill visits, print the same until their post differs. But whom she visits can
+  be worked out from the rest of the diary.
 - What you remember of the evening is true.
 - Reading commands, and that no sequence of them crashes the game.
 - The balance, over evenings 0 to 199. A simple but thoughtful player, who has only the printed text

@@ -403,3 +403,51 @@ test "the notes are true and no secret leaks, in a hundred busy weeks" {
     for view in views { check_secret(seed, :view(guest, seed % 6, view)) }
   }
 }
+
+// Plays evening 7, with a letter to the Colonel on each day from Monday, and then `quiet_days`
+// without one. Returns the marks against the incident in his column of the notes.
+fn points_with_colonel(incident: Incident, letters_by_day: [Text], quiet_days: Int = 0) -> Int {
+  var game = Game(7)
+  for letter in letters_by_day {
+    _ = game.respond("write colonel")
+    for line in letter.lines() { expect game.respond(line).starts_with("  \"") }
+    _ = game.type_in(["send", "wait"])
+  }
+
+  for _ in 0..quiet_days { _ = game.respond("wait") }
+  printed.entry_in(game.respond("notes"), :colonel, incident).count("!")
+}
+
+test "contradicting an excuse does worse than keeping to it" {
+  expect points_with_colonel(:orchid, ["admit orchid", "plead wasp orchid\nadmit orchid"]) == 3
+  expect points_with_colonel(:orchid, [
+    "admit orchid",
+    "plead wasp orchid\nplead love orchid\nadmit orchid",
+  ]) == 6
+}
+
+test "an exposure gives back all that a favorite excuse took off" {
+  expect points_with_colonel(:orchid, ["plead wound orchid\nplead love orchid"]) == 8
+}
+
+test "amends still count after an exposure" {
+  monday = "plead wasp orchid\nadmit orchid\namends orchid"
+  expect points_with_colonel(:orchid, [monday]) == 1
+  expect points_with_colonel(:orchid, [monday, "plead love orchid"]) == 6
+}
+
+test "an admission that took nothing off gives nothing back" {
+  monday = "plead wasp trousers\nadmit trousers"
+  expect points_with_colonel(:trousers, [monday, "plead love trousers"]) == 3
+}
+
+test "an excuse that's seen through undoes an earlier admission" {
+  expect points_with_colonel(:trifle, ["", "admit trifle"]) == 3
+  expect points_with_colonel(:trifle, ["", "admit trifle", "plead wasp trifle"]) == 6
+}
+
+test "an exposure at a meeting undoes the excuse and the admission" {
+  monday = "plead wasp train\nadmit train"
+  expect points_with_colonel(:train, [monday]) == 3
+  expect points_with_colonel(:train, [monday], quiet_days: 2) == 8
+}

@@ -3,7 +3,7 @@ import ./evening { Evening }
 import ./guests { Guest }
 import ./incidents { Incident, incident_count }
 import ./letters { Excuse, Gesture, Sentence }
-import ./opinions { Opinion, Points, Source, Story, may_become }
+import ./opinions { Opinion, Points, Source, Story, left_by_admission, may_become }
 
 // What any sentence is worth when it works, and what it's worth when it flatters a weakness.
 const usual_relief: Points = 2
@@ -273,6 +273,12 @@ fn Mind.read_sentence(edit self, sentence: Sentence, is_settled: Bool) -> Recept
 
   claim if sentence.gesture is :blame(scapegoat) and (scapegoat == @guest or not is_settled) {
     @accusations.has(Accusation { incident: sentence.incident, scapegoat })
+  }
+
+  // The claim that being caught out never pays rests on this.
+  claim if sentence.gesture is :admit and not is_settled and @last_straw() != sentence.incident {
+    was = (old self).opinion(sentence.incident)
+    if was.is_known() { @opinion(sentence.incident).grudge == left_by_admission(was) }
   }
 
   incident = sentence.incident

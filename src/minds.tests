@@ -1,5 +1,7 @@
 import ./evening { View }
-import ./fixtures { evening_where, letter_of }
+import ./fixtures { busy_week, evening_where, letter_of }
+import ./weeks { Week }
+import /test/recipes { Letter }
 
 fn witness(guest: Guest, seen: [(Incident, View)]) -> Mind {
   Mind(guest, evening_where(seen.map(((incident, view)) => (guest, incident, view))))
@@ -201,4 +203,60 @@ test "only the Duchess has a last straw" {
   receptions = mind.receive(five_admissions + [(:harp, :admit)])
   expect receptions[..5].all(reception => reception == :accepted)
   expect receptions[5] == if guest == :duchess { :unheeded } else { :accepted }
+}
+
+// The guest's opinion after a letter that makes these pleas for the incident, and admits it.
+fn once_admitted(take mind: Mind, incident: Incident, pleas: [Excuse] = []) -> Opinion {
+  _ = mind.receive(pleas.map(plea => (incident, Gesture.excuse(plea))) + [(incident, :admit)])
+  mind.opinion(incident)
+}
+
+// Tries to get each guest to catch the player out, by letter and at a meeting, and compares each
+// success with an admission alone. Returns how many there were.
+fn check_exposures(week: Week) -> Int {
+  lies: List<List<Excuse>> = [[:wasp], [:love], [:wound, :fever], [:fever, :wasp], [:love, :wound]]
+  var count = 0
+  for guest in Guest.all {
+    mind = week.mind(guest)
+    after_meetings = Guest.all.filter(other => other != guest).map(other => {
+      var listener = copy mind
+      _ = listener.listen_to(week.mind(other))
+      listener
+    })
+
+    for incident in week.evening.chain {
+      if mind.opinion(incident).story is :exposed { continue }
+      honest = once_admitted(mind, incident)
+      outcomes = lies.map(pleas => once_admitted(mind, incident, pleas))
+        + after_meetings.map(listener => once_admitted(listener, incident))
+      for caught in outcomes.filter(opinion => opinion.story is :exposed) {
+        expect caught.grudge > honest.grudge
+        count += 1
+      }
+    }
+  }
+
+  count
+}
+
+// Does so before each afternoon's meeting.
+fn check_exposures_all_week(seed: Int, recipe: [Letter]) -> Int {
+  var week = Week.of_seed(seed), count = 0
+  while not week.is_over() {
+    for letter in recipe.filter(each_one => each_one.day == week.day) {
+      sentences = letter.worded_for(week.evening.chain)
+      if week.refusal(letter.reader, sentences) is none { week.post(letter.reader, sentences) }
+    }
+
+    count += check_exposures(week)
+    _ = week.next_day()
+  }
+
+  count
+}
+
+test "being caught out never pays, whatever came before" (seed: Int, recipe: List<Letter>) {
+  set_time_limit(120s)
+  _ = check_exposures_all_week(seed, recipe)
+  expect check_exposures_all_week(seed, busy_week(seed)) > 0
 }

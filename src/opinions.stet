@@ -8,7 +8,7 @@ pub type Source = witnessed(View) | told(Guest) | read
 // Once an excuse has been exposed, no other is believed for that incident.
 pub type Story = unexcused | believed(Excuse) | exposed
 
-pub type Points = Int where 1 <= it <= 9
+pub type Points = Int where 2 <= it <= 9
 
 pub type Opinion {
   pub readonly source: Source? = none,
@@ -20,6 +20,18 @@ pub type Opinion {
   // What isn't known isn't resented.
   claim if @source is none { @grudge == 0 and @story is :unexcused }
   claim every method { may_become(old self, self) }
+
+  // Being caught out never pays, even though the incident may then be admitted afresh.
+  claim every method {
+    if old @story is not :exposed and @story is :exposed {
+      left_by_admission(self) > left_by_admission(old self)
+    }
+  }
+
+// What would still be resented if the incident were admitted now.
+pub spec fn left_by_admission(opinion: Opinion) -> Int {
+  if opinion.is_admitted { opinion.grudge } else { max(opinion.grudge - 2, 0) }
+}
 
 // The ways that an opinion may change, over one step or many.
 pub spec fn may_become(before: Opinion, after: Opinion) -> Bool {

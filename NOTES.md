@@ -4,12 +4,7 @@
 1. Should an evening be allowed that can't be won? If the Duchess noticed all six incidents, no
    letter can help, and the player isn't told. That's so on 69 of the 100,000 evenings that a new
    game draws from, such as `--seed 476`. The alternative is to make her miss one on those evenings.
-2. Should being caught in a lie ever pay? Exposure adds 1, but lets the incident be admitted again,
-   which removes 2. With `--seed 7`, admit the orchid to the Colonel. A second letter that pleads a
-   wasp and admits it leaves 3 points, but one that also pleads love is exposed, and leaves 2. The
-   alternative is for exposure to take back what the excuse and the admission had removed, which
-   would change the balance.
-3. Is Miss Quill's secret meant to be a puzzle? From Monday to Friday each guest is visited once, so
+2. Is Miss Quill's secret meant to be a puzzle? From Monday to Friday each guest is visited once, so
    the diary always gives away whom she visits. The alternative is to draw that guest separately.
 
 ## Rules that must always hold
@@ -25,6 +20,8 @@
    and days it picks, and wherever the guineas go.
 7. The best week that a search finds, among those that send the same letters on every evening, wins
    fewer of them than that player does.
+8. Being caught out never pays. An exposure and then an admission leave an incident more resented
+   than the admission alone would have.
 
 ## Other rules
 - Resentment is counted in points. An incident costs 2, or 4 with the guest who owned the thing. The
@@ -45,8 +42,10 @@
 - An excuse is exposed at once if its reader believes another for that incident, or had a plain view
   and still resents it. One that's believed is exposed when its reader meets a guest who had a plain
   view, believes another, or has found one out. An excuse that was wasted exposes nothing later.
-- Exposure puts the incident back to at least its cost of 2 or 4, and adds 1. It may then be
-  admitted again, even in the letter that exposed it, but not excused.
+- Exposure, in a letter or at a meeting, gives back the points that the believed excuse and the
+  admission had really taken off, but not those of amends or blame. Then it raises the incident to
+  at least its cost of 2 or 4, and adds 1. It may be admitted again, even in the letter that exposed
+  it, but not excused.
 - Blame adds 1 with a guest who had a plain view and still resents the incident, unless it falls on
   themselves, on their enemy or on a scapegoat that they've had before.
 - Blame is passed on, believed or not. But if the incident was forgiven before the letter came, and

@@ -25,8 +25,8 @@ Type one command on each line. `help` lists them all, with the etiquette. With `
 
 ## What's proved
 These hold for any evening and any letters, unless the program panics. The claims are in
-src/weeks.stet, src/minds.stet and src/verdicts.stet. They stop at what the guests think and what
-the post holds, so all that's typed or printed is only tested.
+src/weeks.stet, src/minds.stet, src/opinions.stet and src/verdicts.stet. They stop at what the
+guests think and what the post holds, so all that's typed or printed is only tested.
 - A guest resents an incident only if they witnessed it, were told by a guest who already knew and
   whom they have met, or read of it in a letter that you sent them.
 - A forgiven incident stays forgiven, unless an excuse that you gave that guest for it is exposed.
@@ -34,6 +34,9 @@ the post holds, so all that's typed or printed is only tested.
   incident, or they meet a guest who had a plain view, believes another or has found one out. If you
   keep to one excuse for something that nobody saw plainly, it's never exposed. Which excuses are
   believed in the first place is only tested.
+- Being caught out never pays: an admission just after an exposure leaves the incident more resented
+  than one just before it would have. The same comparison of whole letters is only tested, and so is
+  how much an exposure gives back.
 - Nobody hears that you blamed someone unless a letter of yours did, and nobody forgets it. A reader
   keeps the blame to pass on, believed or not, if they hadn't forgiven the incident or it falls on
   themselves. They ignore other blame while the incident stays forgiven. At each meeting in the
@@ -60,7 +63,7 @@ the post holds, so all that's typed or printed is only tested.
 - What you remember of the evening is true.
 - Reading commands, and that no sequence of them crashes the game.
 - The balance, over evenings 0 to 199. A simple but thoughtful player, who has only the printed text
-  to go on, wins 79 of them and meets every ending. Silence and excusing everything each win at
+  to go on, wins 77 of them and meets every ending. Silence and excusing everything each win at
   most 4. Confessing everything wins at most 20, in weeks with generated readers, days and amends.
 
 No rule is left to a check at run time. An index, a sum or a `require` that the compiler can't prove
@@ -68,8 +71,8 @@ safe keeps a guard, and it isn't proved that those never fail.
 
 ## The search for a recipe
 A recipe is a week that sends the same letters on every evening, with any admissions, excuses, blame
-and amends. It names an incident by its position in the evening. The best that's been found wins 71
-of evenings 0 to 199, against the thoughtful player's 79. It's in test/recipes.stet, and the tests
+and amends. It names an incident by its position in the evening. The best that's been found wins 63
+of evenings 0 to 199, against the thoughtful player's 77. It's in test/recipes.stet, and the tests
 play it.
 
 A recipe that wins 68 came from 152 runs of simulated annealing, which tried 216 million weeks,

@@ -25,3 +25,8 @@ test "the etiquette says what exposes an excuse, and when blame is repeated" {
   expect page.contains("believed or not, unless the thing was forgiven already.")
   expect page.contains("Blame of the reader is repeated even then.")
 }
+
+test "the etiquette says what being found out costs" {
+  page = help().words().list().join(" ")
+  expect page.contains("Being found out undoes all the good of your excuse and your admission")
+}

@@ -225,6 +225,11 @@ pub fn Mind.read_letter(edit self, letter: [Sentence]) -> Reaction {
       if is_heeded and accuses(weighed[..at], accusation) { @accusations.has(accusation) }
     }
 
+    invariant every accusation in @accusations {
+      (old @accusations).has(accusation) or accuses(letter, accusation)
+    }
+
+    invariant every earlier in weighed[..at] { @subjects.has(earlier.incident) }
     invariant every incident in @subjects {
       (old @subjects).has(incident) or mentions(letter, incident)
     }

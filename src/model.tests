@@ -15,6 +15,7 @@ pub data Feeling {
   grudge: Int = 0,
   story: Story = :unexcused,
   is_admitted: Bool = false,
+  credit: Int = 0,  // What the excuse and the admission really took off.
 }
 
 pub data Person {
@@ -123,14 +124,16 @@ fn Person.find_out(edit self, incident: Incident, source: Source) {
 
 fn Person.expose(edit self, incident: Incident) {
   was = @feelings[incident]
-  grudge = max(was.grudge, @cost(incident)) + 1
+  grudge = max(was.grudge + was.credit, @cost(incident)) + 1
   @feelings[incident] = Feeling { source: was.source, grudge, story: :exposed }
 }
 
 // A sentence that works.
-fn Person.relent(edit self, incident: Incident, flatters: Bool = false) -> Reception {
-  edit feeling = @feelings[incident]
-  feeling.grudge = max(feeling.grudge - if flatters { 3 } else { 2 }, 0)
+fn Person.relent(edit self, sentence: Sentence, flatters: Bool = false) -> Reception {
+  edit feeling = @feelings[sentence.incident]
+  left = max(feeling.grudge - if flatters { 3 } else { 2 }, 0)
+  if sentence.gesture is :excuse(_) | :admit { feeling.credit += feeling.grudge - left }
+  feeling.grudge = left
   if flatters { :flattering } else { :accepted }
 }
 
@@ -185,14 +188,14 @@ fn Person.read_sentence(edit self, sentence: Sentence, was_forgiven: Bool) -> Re
     if feeling.grudge == 0 { return :needless }
     if was_tried { return :repeated }
     @feelings[incident].story = :believed(excuse)
-    return @relent(incident, character(@guest).favorite == excuse)
+    return @relent(sentence, character(@guest).favorite == excuse)
   }
 
   if was_forgiven { return :needless }
   if gesture is :blame(scapegoat) {
     if was_tried { return :repeated }
     is_enemy = character(@guest).enemy == scapegoat
-    if is_enemy or not saw_plainly { return @relent(incident, is_enemy) }
+    if is_enemy or not saw_plainly { return @relent(sentence, is_enemy) }
     if feeling.grudge > 0 { @feelings[incident].grudge += 1 }
     return :seen_through
   }
@@ -202,7 +205,7 @@ fn Person.read_sentence(edit self, sentence: Sentence, was_forgiven: Bool) -> Re
     @feelings[incident].is_admitted = true
   }
 
-  @relent(incident)
+  @relent(sentence)
 }
 
 fn Person.hear(edit self, other: Person) {

@@ -15,10 +15,14 @@ pub type Opinion {
   pub readonly grudge: Int = 0,
   pub readonly story: Story = :unexcused,
   pub readonly is_admitted: Bool = false,
+  // What the believed excuse and the admission have taken off, which an exposure would give back.
+  pub readonly credit: Int = 0,
 }
-  claim @grudge >= 0
+  claim @grudge >= 0 and @credit >= 0
+  // An admission that didn't settle the incident was worth its full relief.
+  claim if @is_admitted and @grudge > 0 { @credit >= 2 }
   // What isn't known isn't resented.
-  claim if @source is none { @grudge == 0 and @story is :unexcused }
+  claim if @source is none { @grudge == 0 and @story is :unexcused and not @is_admitted }
   claim every method { may_become(old self, self) }
 
   // Being caught out never pays, even though the incident may then be admitted afresh.
@@ -64,27 +68,37 @@ pub fn Opinion.learn(edit self, source: Source, offense: Points) {
 
 pub fn Opinion.soften(edit self, relief: Points) { @grudge = max(@grudge - relief, 0) }
 
+// Unlike amends and blame, this relief lasts only while the guest takes the player at their word.
+fn Opinion.soften_on_trust(edit self, relief: Points) {
+  @credit += min(relief, @grudge)
+  @soften(relief)
+}
+
 pub fn Opinion.bristle(edit self) {
   if @is_resented() { @grudge += 1 }
 }
 
 pub fn Opinion.accept_admission(edit self, relief: Points) {
+  proved require @is_known()
+
+  @soften_on_trust(relief)
   @is_admitted = true
-  @soften(relief)
 }
 
 pub fn Opinion.believe(edit self, excuse: Excuse, relief: Points) {
   proved require @is_resented() and @story is :unexcused
 
   @story = :believed(excuse)
-  @soften(relief)
+  @soften_on_trust(relief)
 }
 
-// The offense returns, a little worse than it was, and has to be admitted afresh.
+// The excuse and the admission are undone. The offense returns, a little worse than it was, and has
+// to be admitted afresh.
 pub fn Opinion.expose(edit self, offense: Points) {
   proved require @is_resented() or @story is :believed(_)
 
   @story = :exposed
-  @grudge = max(@grudge, offense) + 1
+  @grudge = max(@grudge + @credit, offense) + 1
+  @credit = 0
   @is_admitted = false
 }

@@ -140,5 +140,5 @@ test "the best recipes that a search has found win less often than thought" {
 }
 
 test "the figures in README.md are up to date" {
-  expect Strategy.thoughtful.wins() == 79 and wins(recipes.best_known) == 71
+  expect Strategy.thoughtful.wins() == 77 and wins(recipes.spread_the_news) == 63
 }

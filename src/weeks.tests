@@ -60,8 +60,8 @@ test "a guest who has had no letter writes only about a slander" {
 
 fn expect_same_mind(mind: Mind, person: Person) {
   for incident in Incident.all {
-    Opinion { source, grudge, story, is_admitted } = mind.opinion(incident)
-    expect Feeling { source, grudge, story, is_admitted } == person.feelings[incident]
+    Opinion { source, grudge, story, is_admitted, credit } = mind.opinion(incident)
+    expect Feeling { source, grudge, story, is_admitted, credit } == person.feelings[incident]
   }
 
   expect mind.guest == person.guest and mind.accusations == person.rumors

@@ -1,3 +1,4 @@
+import crc
 import ./commands { Action }
 import ./evening { Sighting, View }
 import ./fixtures { busy_week, week_where }
@@ -450,4 +451,26 @@ test "an exposure at a meeting undoes the excuse and the admission" {
   monday = "plead wasp train\nadmit train"
   expect points_with_colonel(:train, [monday]) == 3
   expect points_with_colonel(:train, [monday], quiet_days: 2) == 8
+}
+
+// All that the program prints in a week without letters.
+fn silent_week(seed: Int) -> Text {
+  var game = Game(seed), printout = "{game.opening()}\n"
+  for _ in 0..6 { printout.add("\n{game.respond("wait")}\n") }
+  printout
+}
+
+test "the Duchess misses one where she would have noticed all six, but not her own" {
+  (seed, hers) = each((476, Incident.train), (928, Incident.bust), (1263, Incident.bust))
+  (_, some(truth)) = silent_week(seed).cut_text("ACTUALLY NOTICED") else panic("no last page")
+  noticed = Game(seed).week.evening.chain.filter(incident => {
+    printed.entry_in(truth, :duchess, incident) is "saw*" | "glimpsed*"
+  })
+
+  expect noticed.size == 5 and noticed.has(:trousers) and noticed.has(hers)
+}
+
+// The checksum has to be renewed if the wording of these pages is changed on purpose.
+test "evenings 0 to 199 print what they always have" {
+  expect crc.crc32(0, List.filled_by(200, silent_week).join("")) == 0xe371253b
 }

@@ -16,6 +16,8 @@ type Recollections = List<Recollection> where it.size == guest_count
 pub data Evening { chain: List<Incident>, sightings: List<Sighting>, recollections: Recollections }
 
 pub fn Evening.new(seed: Int) -> Evening {
+  claim any incident in result.chain { result.view(:duchess, incident) is none }
+
   var rng = random.new(seed)
   chain = draw_chain(edit rng)
   unplaced = pick(edit rng, Guest.all)

@@ -9,8 +9,7 @@ test "nobody sees what didn't happen" (seed: Int) {
   expect evening.sightings.all(seen => evening.chain.has(seen.incident))
 }
 
-test "what the player remembers is true" (seed: Int) {
-  evening = Evening(seed)
+fn expect_true_memories(evening: Evening) {
   expect evening.recollections.map(memory => memory.guest) == Guest.all
   for memory in evening.recollections {
     seen = evening.sightings.filter(sighting => sighting.guest == memory.guest)
@@ -18,6 +17,18 @@ test "what the player remembers is true" (seed: Int) {
     if memory.place is some(place) {
       expect seen.all(sighting => sighting.view == :glimpse or sighting.incident.place == place)
     }
+  }
+}
+
+test "what the player remembers is true" (seed: Int) { expect_true_memories(Evening(seed)) }
+
+// Drawn seeds would seldom meet an evening on which she's so observant.
+test "the Duchess misses something, and memories are true, on every evening that a new game draws" {
+  set_time_limit(120s)
+  for seed in 0..100_000 {
+    evening = Evening(seed)
+    expect evening.sightings.count(seen => seen.guest == :duchess) <= 5
+    expect_true_memories(evening)
   }
 }
 

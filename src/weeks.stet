@@ -188,7 +188,12 @@ pub fn Week.new(take evening: Evening, take diary: Diary) -> Week {
   Week { evening, diary, minds, desks: [Desk {}, Desk {}, Desk {}, Desk {}, Desk {}] }
 }
 
-pub fn Week.of_seed(seed: Int) -> Week { Week(Evening(seed), calendar.draw_diary(seed)) }
+pub fn Week.of_seed(seed: Int) -> Week {
+  // The Duchess never starts the week knowing all that happened.
+  claim any incident in result.evening.chain { not result.opinion(:duchess, incident).is_known() }
+
+  Week(Evening(seed), calendar.draw_diary(seed))
+}
 
 pub fn Week.mind(self, guest: Guest) -> read Mind { @minds[Int(guest)] }
 

@@ -1,10 +1,7 @@
 # Notes
 
 ## Open questions
-1. Should an evening be allowed that can't be won? If the Duchess noticed all six incidents, no
-   letter can help, and the player isn't told. That's so on 69 of the 100,000 evenings that a new
-   game draws from, such as `--seed 476`. The alternative is to make her miss one on those evenings.
-2. Is Miss Quill's secret meant to be a puzzle? From Monday to Friday each guest is visited once, so
+1. Is Miss Quill's secret meant to be a puzzle? From Monday to Friday each guest is visited once, so
    the diary always gives away whom she visits. The alternative is to draw that guest separately.
 
 ## Rules that must always hold
@@ -22,10 +19,13 @@
    fewer of them than that player does.
 8. Being caught out never pays. An exposure and then an admission leave an incident more resented
    than the admission alone would have.
+9. On no evening does the Duchess start the week knowing all six incidents.
 
 ## Other rules
 - Resentment is counted in points. An incident costs 2, or 4 with the guest who owned the thing. The
   Duchess counts the trousers as hers. First reading of it in your letter adds 5.
+- Where the Duchess would have noticed all six incidents, she misses the last one that you don't
+  remember her noticing. It's never the trousers, the bust or the train.
 - Each letter adds 1 to every resented incident that no letter to that guest has yet mentioned.
 - A sentence that works removes 2. A guest's favorite excuse, or blaming their enemy, removes 3. An
   incident is forgiven at 0, and a guest invites you if their total is at most 1.

@@ -4,7 +4,8 @@ Your trousers split at the reception, and five more calamities followed. You hav
 Saturday to write to five guests, without knowing how much each of them noticed. They bristle at
 what you leave out, are astonished by what they had missed, and compare notes in the afternoons.
 To be invited again, you need the Duchess and two of the others by Sunday. She can forgive five
-incidents, but never all six.
+incidents, but never all six. She always misses at least one at the reception, though that's no
+promise that every evening can be won.
 
 ## Playing
 
@@ -25,8 +26,10 @@ Type one command on each line. `help` lists them all, with the etiquette. With `
 
 ## What's proved
 These hold for any evening and any letters, unless the program panics. The claims are in
-src/weeks.stet, src/minds.stet, src/opinions.stet and src/verdicts.stet. They stop at what the
-guests think and what the post holds, so all that's typed or printed is only tested.
+src/evening.stet, src/weeks.stet, src/minds.stet, src/opinions.stet and src/verdicts.stet. They stop
+at what the guests think and what the post holds, so all that's typed or printed is only tested.
+- The Duchess starts the week not knowing of at least one of the evening's incidents. Which one she
+  misses is only tested.
 - A guest resents an incident only if they witnessed it, were told by a guest who already knew and
   whom they have met, or read of it in a letter that you sent them.
 - A forgiven incident stays forgiven, unless an excuse that you gave that guest for it is exposed.

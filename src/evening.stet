@@ -43,7 +43,21 @@ pub fn Evening.new(seed: Int) -> Evening {
     })
   }
 
-  Evening { chain, sightings, recollections }
+  var evening = Evening { chain, sightings, recollections }
+  if chain.all(incident => evening.view(:duchess, incident) is not none) {
+    evening.distract_duchess()
+  }
+
+  evening
+}
+
+// She never forgives six, so she has to miss one. It's the last that happened away from her dais,
+// and that the player doesn't remember her noticing. Nothing is drawn, so nothing else changes.
+fn Evening.distract_duchess(edit self) {
+  recalled = @recollections[Int(Guest.duchess)].incident
+  missed = @chain.last_where(incident => incident.place != :dais and incident != recalled)
+    else panic("four incidents happen away from the dais")
+  @sightings.retain(seen => seen.guest != :duchess or seen.incident != missed)
 }
 
 pub fn Evening.view(self, guest: Guest, incident: Incident) -> View? {

@@ -62,6 +62,32 @@ test "a refusal says why, and changes nothing" {
   expect game == unchanged
 }
 
+test "a name as the game prints it adds the same sentence as the short one" {
+  (long, short) = each(
+    ("admit Her Grace's train", "admit train"),
+    ("admit Aunt Lavinia's Kashmir shawl", "admit shawl"),
+    ("plead a hopeless love for the harp", "plead love harp"),
+    ("blame Colonel Thrupp for the regimental trifle", "blame colonel trifle"),
+  )
+
+  var game = Game(7), twin = Game(7)
+  answer = game.type_in(["write bishop", long])
+  expect answer.starts_with("  \"") and answer == twin.type_in(["write bishop", short])
+  expect game == twin
+}
+
+test "a line with a word too many is refused for that word" {
+  (line, answer) = each(
+    ("admit Aunt Lavinia's best shawl", "\"best\" is not in your Complete Letter-Writer."),
+    ("send Her Grace's letter", "The correct form is: send"),
+  )
+
+  var game = Game(7)
+  _ = game.respond("write bishop")
+  unchanged = copy game
+  expect game.type_in([line]).starts_with(answer) and game == unchanged
+}
+
 type Step =
   | act(Action)
   | begin(Guest)

@@ -46,17 +46,39 @@ test "every sentence can be typed" (sentence: Sentence) {
   expect parse("{words} {sentence.incident.name}") == :add([sentence])
 }
 
+// The names that the first page gives, besides each guest's title and each incident's own.
+table other_titles(guest: Guest) -> List<Text> {
+  :duchess => ["Her Grace", "the Duchess of Wexcombe"]
+  :colonel => ["Colonel Thrupp", "Thrupp"]
+  else     => []
+}
+
+table other_names(incident: Incident) -> List<Text> {
+  :bust   => ["marble bust"]
+  :trifle => ["regimental trifle"]
+  :shawl  => ["Kashmir shawl"]
+  else    => []
+}
+
+fn titles(guest: Guest) -> List<Text> { other_titles(guest) + ["{guest.title}"] }
+fn bare_names(incident: Incident) -> List<Text> { other_names(incident) + ["{incident.name}"] }
+
+fn possessives(incident: Incident) -> List<Text> {
+  owner = incident.owner else return []
+  titles(owner).flat_map(title => ["{title}'s", "{title}’s"])
+}
+
 // Each way to name an incident, with and without its owner's title.
 fn names_for(incident: Incident) -> List<Text> {
-  var owners: List<Text> = ["the", "my", "your"]
-  if incident.owner is some(owner) { owners.extend(["{owner.title}'s", "{owner.title}’s"]) }
-  owners.map(whose => "{whose} {incident.name}")
+  owners = possessives(incident) + ["the", "my", "your"]
+  owners.flat_map(whose => bare_names(incident).map(name => "{whose} {name}"))
 }
 
 test "a command may name things as the game does, and an owner is never taken for a scapegoat" {
   incident = each(Incident.all)
   thing = each(names_for(incident))
   expect parse("admit {thing}") == :add(letter_of([(incident, :admit)]))
+  expect parse("ADMIT {thing.upper_ascii()}.") == :add(letter_of([(incident, :admit)]))
   expect parse("offer amends for {thing}") == :add(letter_of([(incident, :amends)]))
   expect parse("blame the trousers on {thing}") fails :usage(_)
   for excuse in Excuse.all {
@@ -64,10 +86,65 @@ test "a command may name things as the game does, and an owner is never taken fo
       == :add(letter_of([(incident, :excuse(excuse))]))
   }
 
+  expect parse("plead a hopeless love for {thing}") == :add(letter_of([(incident, :excuse(:love))]))
   for guest in Guest.all {
     blame = Command.add(letter_of([(incident, :blame(guest))]))
-    expect parse("blame {guest.title} for {thing}") == blame
-    expect parse("blame {thing} on {guest.title}") == blame
+    for title in titles(guest) {
+      expect parse("blame {title} for {thing}") == blame
+      expect parse("blame {title},{thing}") == blame
+      expect parse("blame {thing} on {title}") == blame
+    }
+  }
+}
+
+test "a letter may be begun with any of a guest's titles" {
+  guest = each(Guest.all)
+  title = each(titles(guest))
+  expect parse("write to {title}") == :write(guest)
+  expect parse("WRITE...  ...{title.upper_ascii().replace(" ", " \t")}.") == :write(guest)
+}
+
+test "part of a long name, or one that's broken up or misapplied, is still refused" {
+  line = each(
+    "write her",
+    "write grace",
+    "write your grace",
+    "write her, grace",
+    "write her old grace",
+    "write wexcombe",
+    "write duchess wexcombe",
+    "write colonel of wexcombe",
+    "write bishop thrupp",
+    "admit her train",
+    "admit her graceful's train",
+    "admit marble hat",
+    "admit bust marble",
+    "admit marble marble bust",
+    "admit marble Duchess's bust",
+    "admit the Duchess's marble, bust",
+    "admit regimental punch",
+    "admit Aunt Lavinia's Kashmir pug",
+    "blame Aunt Laviniaa's pug",
+    "plead a hopeless wasp for the hat",
+    "plead the Bishop's wasp hat",
+  )
+
+  expect parse(line) fails _
+}
+
+test "an unknown word between an owner and their incident is the one that's quoted" {
+  incident = each(Incident.all.filter(each_one => each_one.owner is not none))
+  whose = each(possessives(incident))
+  for name in bare_names(incident) {
+    for stray in ["best", "old best", "best blue"] {
+      expect parse("admit {whose} {stray} {name}") fails :unknown_word("best")
+    }
+
+    expect parse("admit {whose} maid's {name}") fails :unknown_word("maid's")
+  }
+
+  for name in other_names(incident) {
+    expect parse("admit {whose} {name.replace(" ", " best ")}") fails :unknown_word("best")
   }
 }
 
@@ -78,9 +155,8 @@ test "a possessive that owns no incident is never ignored" {
   )
 
   _ = parse(command)
-  owners = Guest.all.map(guest => "{guest.title}")
-    + Incident.all.map(incident => "the {incident.name}")
-    + ["nobody"]
+  owners =
+    Guest.all.flat_map(titles) + Incident.all.map(incident => "the {incident.name}") + ["nobody"]
   for owner in owners {
     for rest in ["", " letter"] { expect parse("{command} {owner}'s{rest}") fails _ }
   }
@@ -101,4 +177,59 @@ test "a word is called unknown only if it was typed, and no command has it" {
       continue
     }
   }
+}
+
+// Whole names, parts of them and nonsense, with what might be stuck to either end.
+const fragments: List<Text> = [
+  "Her Grace",
+  "Duchess of Wexcombe",
+  "Colonel Thrupp",
+  "Aunt Lavinia",
+  "marble bust",
+  "Kashmir shawl",
+  "hopeless love",
+  "her",
+  "Grace",
+  "Aunt",
+  "Lavinia",
+  "Thrupp",
+  "Kashmir",
+  "plead",
+  "the",
+  "hat",
+  "shawl",
+  "best",
+]
+
+const prefixes: List<Text> = ["", "g", "."]
+const suffixes: List<Text> = ["", "'s", "’s", "s’", "x", ".", ",", "\u{7}"]
+
+fn expect_quotes_what_was_typed(line: Str) {
+  typed = line.lower_ascii().replace(",", " ").replace("\u{7}", "\u{fffd}")
+  _ = parse(line) catch e {
+    if e is :unknown_word(word) {
+      expect typed.words().any(each_one => each_one.trim_chars(".") == word)
+    }
+
+    return
+  }
+}
+
+test "a word that's quoted as unknown was typed, whatever is stuck to a name" {
+  spellings = fragments.flat_map(fragment => {
+    prefixes.flat_map(prefix => suffixes.map(suffix => "{prefix}{fragment}{suffix}"))
+  })
+
+  verb = each("", "admit")
+  for first in spellings {
+    for second in spellings { expect_quotes_what_was_typed("{verb} {first} {second}") }
+  }
+}
+
+test "a word that's quoted as unknown was typed, in longer lines" (picks: List<(u8, u8)>) {
+  words = picks.map(((fragment, suffix)) => {
+    fragments[Int(fragment) % fragments.size] + suffixes[Int(suffix) % suffixes.size]
+  })
+
+  expect_quotes_what_was_typed("admit {words.join(" ")}")
 }

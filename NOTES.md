@@ -20,6 +20,7 @@
 8. Being caught out never pays. An exposure and then an admission leave an incident more resented
    than the admission alone would have.
 9. On no evening does the Duchess start the week knowing all six incidents.
+10. A word that's quoted as unknown is one that I typed, capitals and control characters aside.
 
 ## Other rules
 - Resentment is counted in points. An incident costs 2, or 4 with the guest who owned the thing. The
@@ -59,5 +60,10 @@
   postscript. Later gossip comes as a note. A guest who has had no letter writes only about being
   blamed. The notes then show that guest as lost, but not what they know.
 - A command may give an incident's owner, as in "Aunt Lavinia's pug". Any other possessive is
-  refused, as in "send the Bishop's letter".
+  refused, as in "send the Bishop's letter". If an unknown word stands between an owner and their
+  incident, that's the word which the refusal quotes.
+- "Her Grace", "the Duchess of Wexcombe", "Colonel Thrupp", "Thrupp", "Aunt Lavinia", "marble bust",
+  "regimental trifle", "Kashmir shawl" and "a hopeless love" work wherever the short name does. A
+  piece of one, such as "Grace" or "marble hat", is refused, and so is a misspelled ending, as in
+  "Aunt Laviniaa's pug".
 - A game isn't saved. The end of the input ends it, with exit code 0.

@@ -63,8 +63,9 @@ at what the guests think and what the post holds, so all that's typed or printed
 - The notes show each guest as their last letter left them. Two games that differ by one sighting,
   or by whom Miss Quill visits, print the same until their post differs. But whom she visits can
   be worked out from the rest of the diary.
-- What you remember of the evening is true.
-- Reading commands, and that no sequence of them crashes the game.
+- What you remember of the evening is true, on all 100,000 evenings that a new game draws from.
+- Reading commands, with every name that they take. A word that's quoted as unknown is one that you
+  typed, and no sequence of commands crashes the game.
 - The balance, over evenings 0 to 199. A simple but thoughtful player, who has only the printed text
   to go on, wins 77 of them and meets every ending. Silence and excusing everything each win at
   most 4. Confessing everything wins at most 20, in weeks with generated readers, days and amends.

@@ -26,38 +26,85 @@ table usual_word(word: Str) -> Str {
   "next" or "sleep" => "wait"
   "exit"            => "quit"
   "lavinia"         => "aunt"
+  "thrupp"          => "colonel"
   else              => word
 }
 
+// The names of several words that the game prints, and the word that each stands for.
+const long_names: List<(Text, Text)> = [
+  ("her grace", "duchess"),
+  ("duchess of wexcombe", "duchess"),
+  ("colonel thrupp", "colonel"),
+  ("aunt lavinia", "aunt"),
+  ("marble bust", "bust"),
+  ("regimental trifle", "trifle"),
+  ("kashmir shawl", "shawl"),
+  ("hopeless love", "love"),
+]
+
+// Returns the first word, and what follows it. A long name has to be one word, or half of its
+// possessive would be left behind. A word that a refusal might quote is kept as it was typed.
+fn first_word(phrase: Str) -> (Str, Str?) {
+  text = phrase.trim_start_chars(".")
+  for (name, short) in long_names {
+    (stuck, rest) = (text.strip_prefix(name) else continue).cut(' ')
+    ending = stuck.trim_end_chars(".")
+    if ending.is_empty() { return (short, rest) }
+
+    (_, some(last)) = text[..name.size + ending.size].cut_last(' ') else panic("it has a space")
+    if ending is not "'s" | "’s" { fail unexpected(last) }
+    return (last, rest)
+  }
+
+  (word, rest) = text.cut(' ')
+  (word.trim_end_chars("."), rest)
+}
+
 fn keywords(line: Str) -> List<Text> {
-  // Aunt Lavinia has to be one word, or half of her possessive would be left behind.
-  spelled = line.lower_ascii().words().list().join(" ").replace("aunt lavinia", "aunt")
-  var words = List<Text>()
-  for typed in spelled.replace(",", " ").replace("’", "'").words() {
-    word = typed.trim_chars(".")
-    if word.is_empty() or filler.has(word) { continue }
+  spelled = line.lower_ascii().words().list().join(" ")
+  var words = List<Text>(), owner_at: Size? = none
+  for phrase in spelled.split(',') {
+    var unread: Str? = phrase
+    while unread is some(text) {
+      (typed, rest) = first_word(text)
+      unread = rest
+      if typed.is_empty() or filler.has(typed) { continue }
 
-    // An incident's owner, as in "the Colonel's trifle", adds nothing.
-    if Incident.from_name(word) is not none
-        and words.last() is some(last)
-        and last.ends_with("'s") {
-      _ = words.pop()
+      word = usual_word(typed)
+      if owner_at is some(at) and is_known(word) {
+        if Incident.from_name(word) is not none { drop_owner(edit words, at, word) }
+        owner_at = none
+      } else if owner_at is none and (word.ends_with("'s") or word.ends_with("’s")) {
+        owner_at = words.size
+      }
+
+      words.push(word)
     }
-
-    words.push(usual_word(word))
   }
 
   words
 }
 
-// What's wrong with a word that has no meaning where it stands.
-fn unexpected(word: Str) -> Mistake {
+// An incident's owner, as in "the Colonel's trifle", adds nothing. Any unknown words between the
+// two stay, to be refused. In "Kashmir best shawl", it's "best" that is at fault.
+fn drop_owner(edit words: List<Text>, at: Size, incident: Str) {
+  _ = words.remove(at)
+  if words.size - at >= 2 and long_names.any(((name, _)) => name == "{words[at]} {incident}") {
+    _ = words.remove(at)
+  }
+}
+
+fn is_known(word: Str) -> Bool {
   is_verb = Action.from_name(word) is not none or usage_of(word) is not none
   is_noun = Guest.from_name(word) is not none
     or Incident.from_name(word) is not none
     or Excuse.from_name(word) is not none
-  if is_verb or is_noun { return :misplaced_word }
-  :unknown_word(printf.replace_control_chars(word))
+  is_verb or is_noun
+}
+
+// What's wrong with a word that has no meaning where it stands.
+fn unexpected(word: Str) -> Mistake {
+  if is_known(word) { :misplaced_word } else { :unknown_word(printf.replace_control_chars(word)) }
 }
 
 fn nouns_in(words: [Text]) -> Nouns {

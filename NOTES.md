@@ -1,9 +1,5 @@
 # Notes
 
-## Open questions
-1. Is Miss Quill's secret meant to be a puzzle? From Monday to Friday each guest is visited once, so
-   the diary always gives away whom she visits. The alternative is to draw that guest separately.
-
 ## Rules that must always hold
 1. A guest resents only what they witnessed, were told by a guest who knew, or read in my letters.
 2. An incident that a guest has fully forgiven stays forgiven, unless the excuse that I gave that

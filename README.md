@@ -75,16 +75,15 @@ safe keeps a guard, and it isn't proved that those never fail.
 
 ## The search for a recipe
 A recipe is a week that sends the same letters on every evening, with any admissions, excuses, blame
-and amends. It names an incident by its position in the evening. The best that's been found wins 63
+and amends. It names an incident by its position in the evening. The best that's been found wins 65
 of evenings 0 to 199, against the thoughtful player's 77. It's in test/recipes.stet, and the tests
 play it.
 
-A recipe that wins 68 came from 152 runs of simulated annealing, which tried 216 million weeks,
-counting repeats. They ran on a faster scratch copy of the rules, which isn't kept here.
-slow/search.stet searches the real rules, and took that recipe to 71. It found nothing better in
-400,000 more weeks that started from there:
+slow/search.stet found it by simulated annealing, starting from an earlier recipe that wins 63. Its
+runs on today's rules have tried 1.6 million weeks, counting repeats, and those that started from
+nothing reached at most 13:
 
     stet build slow/search.stet -o tmp/search
     tmp/search --steps 100000    # about five minutes
 
-Neither search is exhaustive, so a better recipe may exist.
+The search isn't exhaustive, so a better recipe may exist.

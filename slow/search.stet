@@ -115,7 +115,12 @@ fn anneal(start: [Letter], steps: Size, seed: Int) -> Trial {
 
 fn main() -> u8 {
   options = cli.read<Options>("search") catch e { return cli.report(e) }
-  starts: List<List<Letter>> = [[], [], recipes.five_of_six, recipes.best_known]
+  starts: List<List<Letter>> = [
+    [],
+    recipes.five_of_six,
+    recipes.spread_the_news,
+    recipes.best_known,
+  ]
   found = cores.map(List.filled_by(starts.size, run => run), run => {
     anneal(starts[run], options.steps, options.seed * starts.size + run)
   })

@@ -135,10 +135,11 @@ test "the Duchess seldom misses everything" {
 }
 
 test "the best recipes that a search has found win less often than thought" {
-  expect wins(each(recipes.five_of_six, recipes.spread_the_news, recipes.best_known))
-    < Strategy.thoughtful.wins()
+  expect wins(
+    each(recipes.five_of_six, recipes.spread_the_news, recipes.reckless, recipes.best_known)
+  ) < Strategy.thoughtful.wins()
 }
 
 test "the figures in README.md are up to date" {
-  expect Strategy.thoughtful.wins() == 77 and wins(recipes.spread_the_news) == 63
+  expect Strategy.thoughtful.wins() == 77 and wins(recipes.best_known) == 65
 }

@@ -116,7 +116,7 @@ test "any week agrees with the model" (seed: Int, recipe: List<Letter>) {
 }
 
 test "the best recipes agree with the model" {
-  recipe = each(recipes.five_of_six, recipes.spread_the_news, recipes.best_known)
+  recipe = each(recipes.five_of_six, recipes.spread_the_news, recipes.reckless, recipes.best_known)
   for seed in 0..recipes.evening_count { _ = play_both(seed, recipe) }
 }
 

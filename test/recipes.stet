@@ -205,8 +205,8 @@ pub const spread_the_news: List<Letter> = [
   },
 ]
 
-// The best that any search has found. It was reached from `spread_the_news`.
-pub const best_known: List<Letter> = [
+// A variant of `spread_the_news` that leans on excuses, and pays for those that are exposed.
+pub const reckless: List<Letter> = [
   Letter {
     day: 0,
     reader: :quill,
@@ -313,6 +313,105 @@ pub const best_known: List<Letter> = [
       (5, :admit),
       (2, :admit),
       (2, :excuse(:wound)),
+    ],
+  },
+]
+
+// The best that any search has found. It was reached from `spread_the_news`.
+pub const best_known: List<Letter> = [
+  Letter {
+    day: 0,
+    reader: :quill,
+    sentences: [
+      (4, :admit),
+      (0, :blame(:quill)),
+      (1, :blame(:aunt)),
+      (2, :blame(:quill)),
+      (3, :blame(:quill)),
+      (5, :admit),
+      (0, :admit),
+      (1, :admit),
+      (3, :admit),
+      (3, :excuse(:fever)),
+      (3, :excuse(:wasp)),
+    ],
+  },
+  Letter {
+    day: 0,
+    reader: :aunt,
+    sentences: [
+      (4, :excuse(:fever)),
+      (4, :amends),
+      (4, :admit),
+      (3, :excuse(:love)),
+      (1, :excuse(:fever)),
+      (2, :blame(:quill)),
+      (0, :excuse(:love)),
+      (2, :excuse(:love)),
+      (5, :excuse(:love)),
+      (3, :excuse(:fever)),
+      (2, :excuse(:wound)),
+    ],
+  },
+  Letter { day: 1, reader: :quill, sentences: [(4, :excuse(:love)), (4, :amends), (0, :admit)] },
+  Letter {
+    day: 4,
+    reader: :colonel,
+    sentences: [
+      (4, :excuse(:wound)),
+      (4, :amends),
+      (3, :admit),
+      (0, :admit),
+      (1, :admit),
+      (4, :admit),
+    ],
+  },
+  Letter {
+    day: 4,
+    reader: :duchess,
+    sentences: [
+      (0, :amends),
+      (1, :blame(:quill)),
+      (3, :admit),
+      (1, :admit),
+      (0, :admit),
+      (2, :admit),
+      (5, :blame(:aunt)),
+      (0, :blame(:aunt)),
+      (5, :admit),
+    ],
+  },
+  Letter {
+    day: 5,
+    reader: :colonel,
+    sentences: [
+      (2, :blame(:bishop)),
+      (4, :blame(:quill)),
+      (5, :admit),
+      (4, :blame(:aunt)),
+      (4, :admit),
+      (3, :blame(:duchess)),
+      (3, :excuse(:love)),
+      (2, :admit),
+      (3, :admit),
+      (0, :excuse(:wasp)),
+      (1, :blame(:bishop)),
+      (0, :blame(:aunt)),
+    ],
+  },
+  Letter {
+    day: 5,
+    reader: :bishop,
+    sentences: [
+      (5, :admit),
+      (1, :admit),
+      (3, :admit),
+      (0, :admit),
+      (2, :admit),
+      (2, :excuse(:wasp)),
+      (1, :blame(:colonel)),
+      (2, :blame(:aunt)),
+      (2, :blame(:colonel)),
     ],
   },
 ]

@@ -3,7 +3,7 @@ import ./evening { Evening }
 import ./guests { Guest }
 import ./incidents { Incident, incident_count }
 import ./letters { Excuse, Gesture, Sentence }
-import ./opinions { Opinion, Points, Source, Story, left_by_admission, may_become }
+import ./opinions { Opinion, Points, Source, Story, exposure_costs, left_by_admission, may_become }
 
 // What any sentence is worth when it works, and what it's worth when it flatters a weakness.
 const usual_relief: Points = 2
@@ -280,7 +280,11 @@ fn Mind.read_sentence(edit self, sentence: Sentence, is_settled: Bool) -> Recept
     @accusations.has(Accusation { incident: sentence.incident, scapegoat })
   }
 
-  // The claim that being caught out never pays rests on this.
+  claim every incident: Incident {
+    exposure_costs((old self).opinion(incident), @opinion(incident))
+  }
+
+  // An admission leaves just what that claim supposes.
   claim if sentence.gesture is :admit and not is_settled and @last_straw() != sentence.incident {
     was = (old self).opinion(sentence.incident)
     if was.is_known() { @opinion(sentence.incident).grudge == left_by_admission(was) }
@@ -406,6 +410,10 @@ pub fn Mind.listen_to(edit self, other: Mind) -> List<News> {
   claim every incident: Incident {
     @opinion(incident).story
       == after_meeting((old self).opinion(incident).story, other.opinion(incident))
+  }
+
+  claim every incident: Incident {
+    exposure_costs((old self).opinion(incident), @opinion(incident))
   }
 
   var news = List<News>()

@@ -24,13 +24,14 @@ pub type Opinion {
   // What isn't known isn't resented.
   claim if @source is none { @grudge == 0 and @story is :unexcused and not @is_admitted }
   claim every method { may_become(old self, self) }
+  claim every method { exposure_costs(old self, self) }
 
-  // Being caught out never pays, even though the incident may then be admitted afresh.
-  claim every method {
-    if old @story is not :exposed and @story is :exposed {
-      left_by_admission(self) > left_by_admission(old self)
-    }
+// Being caught out never pays, even though the incident may then be admitted afresh.
+pub spec fn exposure_costs(before: Opinion, after: Opinion) -> Bool {
+  if before.story is not :exposed and after.story is :exposed {
+    left_by_admission(after) > left_by_admission(before)
   }
+}
 
 // What would still be resented if the incident were admitted now.
 pub spec fn left_by_admission(opinion: Opinion) -> Int {

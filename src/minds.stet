@@ -215,6 +215,7 @@ pub fn Mind.read_letter(edit self, letter: [Sentence]) -> Reaction {
   prove every sentence in weighed { letter.has(sentence) }
   prove every sentence in letter { weighed.has(sentence) }
   for at, sentence in weighed {
+    invariant every earlier in weighed[..at] { remarks.any(remark => remark.sentence == earlier) }
     invariant every incident: Incident {
       follows_from(weighed[..at], incident, on_opening[Int(incident)], @opinion(incident).story)
     }

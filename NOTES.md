@@ -6,17 +6,24 @@
    guest for it is exposed.
 3. Every letter that I send gets one reply before the verdict, and it addresses every admission in
    that letter.
-4. I never spend a guinea that I don't have, and a letter that's refused costs me nothing.
+4. I never spend a guinea that I don't have, and a letter or an enquiry that's refused costs me
+   nothing.
 5. The game can be won by thought. Of evenings 0 to 199, a player who reads the clues and the
-   replies wins 70 to 150, and meets every ending. Silence wins at most 4.
+   replies wins 70 to 150, and meets every ending. Silence wins at most 4. A simple, thoughtful
+   player who also asks, going only by what's printed, wins 100 to 150.
 6. A week that confesses all six in every letter wins at most 20 of those evenings, whichever guests
    and days it picks, and wherever the guineas go.
 7. The best week that a search finds, among those that send the same letters on every evening, wins
-   fewer of them than that player does.
+   fewer of them than the player who doesn't ask.
 8. Being caught out never pays. An exposure and then an admission leave an incident more resented
    than the admission alone would have.
 9. On no evening does the Duchess start the week knowing all six incidents.
 10. A word that's quoted as unknown is one that I typed, capitals and control characters aside.
+11. Each enquiry gets one true report, the next morning.
+12. Asking moves no guest. The same letters on the same days bring the same post and verdict, with
+    or without enquiries.
+13. Until Sunday, I'm shown nothing of what a guest knows, beyond what I remember, what the post has
+    brought and what my man has reported.
 
 ## Other rules
 - Resentment is counted in points. An incident costs 2, or 4 with the guest who owned the thing. The
@@ -50,11 +57,28 @@
 - A guest who reads or hears that you blamed them never invites you. Blame isn't an excuse, so its
   discovery takes back no forgiveness.
 - At a meeting, guests pass on the incidents that they resent, or have heard someone blamed for.
-- Two letters may go each day, and none to a guest whose reply you're waiting for. A letter may be
-  empty. It's read at once, before that afternoon's meeting.
+- Your man, Mossop, makes two trips a day, and each letter or enquiry takes one. No letter goes to a
+  guest whose reply you're waiting for. A letter may be empty. It's read at once, before that
+  afternoon's meeting.
 - A reply takes 1 to 3 days, but comes by Sunday. Gossip that's heard meanwhile becomes a
   postscript. Later gossip comes as a note. A guest who has had no letter writes only about being
   blamed. The notes then show that guest as lost, but not what they know.
+- `ask` takes exactly one guest or one incident, by any name that works in a letter. An unknown word,
+  or an incident that never happened, is refused as in a letter. Anything else gets the correct
+  form, even a second verb.
+- The week's first two enquiries are free, and each later one costs a guinea. One is refused on
+  Saturday, if it was already made that day, or while a letter with sentences is on the desk. One
+  that's accepted puts a blank sheet away. Waiting for a reply doesn't stop you asking.
+- Reports follow the post, in the order asked, and tell how things stand that morning. For each
+  incident of a guest, or each guest of an incident, they say just one of: had a plain view, knows
+  of it, doesn't know of it. Forgiveness makes no difference.
+- In the notes' table, a report changes only a `?` or a `-`, to `plain`, `knows` or `-`. A reply, or
+  any later letter, replaces that guest's column. Once there's a report, the key explains its marks,
+  and every report is listed below with the day on which it came.
+- A fresh sheet gives Mossop's latest word on its reader for each incident, from either kind of
+  report, with its day. Once the reader has replied, it gives only the plain views.
+- Your guineas are always given with the trips left and, from Monday to Friday, the price of the
+  next enquiry. After the day's last trip you're only told to wait.
 - A command may give an incident's owner, as in "Aunt Lavinia's pug". Any other possessive is
   refused, as in "send the Bishop's letter". If an unknown word stands between an owner and their
   incident, that's the word which the refusal quotes.

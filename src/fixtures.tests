@@ -1,6 +1,8 @@
-// Helpers for writing an evening and a letter out by hand, and for drawing a week of letters.
+// Helpers for writing an evening and a letter out by hand, and for drawing a week's letters and
+// enquiries.
 import random
-import ./calendar { Meeting, verdict_day }
+import ./calendar { Day, Meeting, verdict_day }
+import ./enquiries { Topic }
 import ./evening { Evening, Recollection, Sighting, View }
 import ./guests { Guest }
 import ./incidents { Incident }
@@ -65,4 +67,12 @@ fn draw_gestures(edit rng: random.Rng, rashness: Int) -> List<Gesture> {
   }
 
   gestures
+}
+
+// What to ask about on one day. Some are repeats, or never happened, or are one too many.
+pub fn busy_topics(seed: Int, day: Day) -> List<Topic> {
+  var rng = random.stream(seed, 3 + day)
+  topics = Guest.all.map(guest => Topic.guest(guest))
+    + (Evening(seed).chain + [:pug]).map(incident => Topic.incident(incident))
+  List.filled_by([0, 0, 1, 1, 1, 3][rng.below(6)], _ => topics[rng.below(topics.size)])
 }

@@ -136,7 +136,7 @@ fn Game.send(edit self) -> Text {
 fn Game.wait(edit self) -> Text {
   @check_desk_is_clear()
   @draft = none
-  post = @week.next_day()
+  post = @week.next_day().post
   var pages: List<Text> = [@heading()]
   if post.is_empty() { pages.push("Nothing in the post but a tailor's circular.\n") }
   for mail in post {
@@ -165,7 +165,7 @@ fn Game.agenda(self) -> Text {
 }
 
 fn Game.means(self) -> Text {
-  left = @week.letters_left()
+  left = @week.trips_left()
   if left == 0 {
     return "That is all that he will carry today. Type \"wait\" for the morning.\n"
   }
@@ -197,6 +197,8 @@ fn refusal_text(refusal: Refusal) -> Text {
     :week_over => "It is too late for letters."
     :no_more_today => "Your man will carry no more today. Type \"wait\" for the morning."
     :awaiting_reply => "One cannot write again before one has been answered."
+    :too_late_to_ask => "It is too late for enquiries. The answer would come with the verdict."
+    :asked_already => "You have asked that already today. You will hear in the morning."
     :too_costly => "You haven't the guineas for that."
     :never_happened(incident) =>
       "Nothing happened to any {incident.name}. Let us not add to the list."

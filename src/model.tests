@@ -1,6 +1,7 @@
 // A plain version of the whole week, written from NOTES.md. It shares the game's types, but none of
 // its rules, numbers or helpers, so that one slip can't change both.
 import ./calendar { Meeting }
+import ./enquiries { Finding, Knowledge, Report, Topic }
 import ./evening { Evening }
 import ./guests { Guest }
 import ./incidents { Incident }
@@ -30,7 +31,15 @@ pub data Person {
 
 pub data Delivery { sender: Guest, reaction: Reaction?, postscripts: List<Postscript> }
 
-pub data Model { evening: Evening, diary: List<Meeting>, people: List<Person>, day: Int = 0 }
+pub data Model {
+  evening: Evening,
+  diary: List<Meeting>,
+  people: List<Person>,
+  day: Int = 0,
+  asked_today: List<Topic> = [],
+  reports: List<Report> = [],
+  beer: Int = 0,
+}
 
 data Character { own: List<Incident>, favorite: Excuse?, enemy: Guest, delay: Int }
 
@@ -52,13 +61,52 @@ pub fn Model.new(evening: Evening, diary: [Meeting]) -> Model {
 }
 
 pub fn Model.purse(self) -> Int {
-  4 - @people.sum(person => person.has_read.count(sentence => sentence.gesture == :amends))
+  4 - @beer - @people.sum(person => person.has_read.count(sentence => sentence.gesture == :amends))
+}
+
+pub fn Model.trips_left(self) -> Int {
+  2 - @people.count(person => person.posted_on.has(@day)) - @asked_today.size
+}
+
+pub fn Model.is_asking_free(self) -> Bool { @reports.size + @asked_today.size < 2 }
+
+// Returns why the enquiry wasn't made, if it wasn't.
+pub fn Model.ask(edit self, topic: Topic) -> Refusal? {
+  if @day >= 5 { return :too_late_to_ask }
+  if @trips_left() == 0 { return :no_more_today }
+  if @asked_today.has(topic) { return :asked_already }
+  if not @is_asking_free() and @purse() == 0 { return :too_costly }
+  if topic is :incident(incident) and not @evening.chain.has(incident) {
+    return :never_happened(incident)
+  }
+
+  if not @is_asking_free() { @beer += 1 }
+  @asked_today.push(topic)
+  none
+}
+
+fn Model.report(self, topic: Topic) -> Report {
+  var findings = List<Finding>()
+  for person in @people {
+    for incident in @evening.chain {
+      if topic != :guest(person.guest) and topic != :incident(incident) { continue }
+      knowledge: Knowledge = match person.feelings[incident].source {
+        some(:witnessed(:plain)) => :plain_view
+        some(:witnessed(:glimpse)) | some(:told(_)) | some(:read) => :knows
+        none => :unaware
+      }
+
+      findings.push(Finding { guest: person.guest, incident, knowledge })
+    }
+  }
+
+  Report { topic, day: @day, findings }
 }
 
 // Returns why the letter wasn't sent, if it wasn't.
 pub fn Model.post(edit self, reader: Guest, letter: [Sentence]) -> Refusal? {
   if @day == 6 { return :week_over }
-  if @people.count(person => person.posted_on.has(@day)) == 2 { return :no_more_today }
+  if @trips_left() == 0 { return :no_more_today }
   if @people[Int(reader)].reaction is not none { return :awaiting_reply }
   if letter.count(sentence => sentence.gesture == :amends) > @purse() { return :too_costly }
   for sentence in letter {
@@ -76,6 +124,7 @@ pub fn Model.next_day(edit self) -> List<Delivery> {
   @people[Int(host)].hear(on_arriving[Int(companion)])
   @people[Int(companion)].hear(on_arriving[Int(host)])
   @day += 1
+  for topic in replace(edit @asked_today, []) { @reports.push(@report(topic)) }
   var post = List<Delivery>()
   for edit person in @people {
     is_due = if person.reaction is none {

@@ -12,7 +12,7 @@ fn unwrapped(mail: Mail) -> List<Text> {
 test "a reply answers what was seen, what was news and what was left out" {
   var week = week_where([(:colonel, :trousers, :plain), (:colonel, :pug, :glimpse)], :aunt, :quill)
   week.post(:colonel, letter_of([(:trifle, :admit), (:trousers, :admit)]))
-  expect unwrapped(week.next_day()[0]) == [
+  expect unwrapped(week.next_day().post[0]) == [
     "Pym,",
     "Saw your trousers at point-blank range. They were lavender underneath. Owned up like a man. Say no more.",
     "Good God, man. No intelligence had reached me of my trifle. Had two helpings afterwards. Frank report. Like that. Hostilities continue.",
@@ -24,7 +24,7 @@ test "a reply answers what was seen, what was news and what was left out" {
 test "a postscript takes back a forgiveness that rested on an exposed excuse" {
   var week = week_where([(:colonel, :hat, :glimpse), (:quill, :hat, :plain)], :colonel, :quill)
   week.post(:colonel, letter_of([(:hat, :excuse(:wasp))]))
-  paragraphs = unwrapped(week.next_day()[0])
+  paragraphs = unwrapped(week.next_day().post[0])
   expect paragraphs[1].ends_with("Say no more.")
   expect paragraphs[3].starts_with(
     "P.S. Have been pooling intelligence with Miss Quill. She had a plain view of the hat"
@@ -37,7 +37,7 @@ test "a reply says so if a letter loses a forgiveness and wins it back" {
   week.post(:colonel, letter_of([(:hat, :excuse(:wasp))]))
   _ = week.next_day()
   week.post(:colonel, letter_of([(:hat, :excuse(:love)), (:hat, :admit), (:hat, :amends)]))
-  expect unwrapped(week.next_day()[0])[1]
+  expect unwrapped(week.next_day().post[0])[1]
     == "You return to the hat. Frank report. Like that. Now it is love? That is not what you told me before. Handsome of you to pay up. Consider it buried, with honours."
 }
 
@@ -46,7 +46,7 @@ test "the Duchess answers each sentence about the last straw, and says why it's 
   admissions = week.evening.chain.map(incident => Sentence { incident, gesture: :admit })
   week.post(:duchess, admissions + letter_of([(:harp, :amends)]))
   for _ in 0..2 { _ = week.next_day() }
-  paragraphs = unwrapped(week.next_day()[0])
+  paragraphs = unwrapped(week.next_day().post[0])
   expect paragraphs[6]
     == "I had been endeavouring not to have noticed the harp. You confess it, I see. Your guinea has gone to the under-footman. That makes six, Mr Pym. Five may be regarded as a misfortune; six is a career. It is the last straw, and nothing that you write will mend it."
   expect paragraphs.count(text => text.contains("last straw")) == 1
@@ -74,7 +74,7 @@ test "every letter gets one reply, whose words address every admission" (
       unanswered[draft.reader] = letter
     }
 
-    for mail in week.next_day() {
+    for mail in week.next_day().post {
       paragraphs = unwrapped(mail)
       if mail.reply is none { continue }
       letter = unanswered.swap_remove(mail.mind.guest) else panic("a reply to no letter")
@@ -94,7 +94,7 @@ test "each meeting has a postscript of its own" {
   var week = Week(seen, meetings)
   week.post(:duchess, [])
   for _ in 0..2 { _ = week.next_day() }
-  paragraphs = unwrapped(week.next_day()[0])
+  paragraphs = unwrapped(week.next_day().post[0])
   expect paragraphs[3].starts_with(
     "P.S. I have had a conversation with the Bishop. I now know about the hat."
   )

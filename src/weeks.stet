@@ -1,5 +1,6 @@
-// The week of letters: what may be posted, when guests meet, and when their replies arrive.
+// The week of letters: what may be posted or asked, when guests meet, and when the answers arrive.
 import ./calendar { Day, Diary, Meeting, verdict_day }
+import ./enquiries { Enquiry, Report, Topic }
 import ./evening { Evening }
 import ./guests { Guest, guest_count }
 import ./incidents { Incident }
@@ -7,8 +8,9 @@ import ./letters { Excuse, Sentence }
 import ./minds { Mind, News, Reaction }
 import ./opinions { Opinion, may_become }
 
-pub const letters_per_day = 2
+pub const trips_per_day = 2
 pub const starting_purse = 4
+const free_enquiries = 2
 
 // `before` and `after` are the guest's mind on opening the letter and on finishing it.
 pub data Reply { reaction: Reaction, before: Mind, after: Mind }
@@ -16,6 +18,8 @@ pub data Postscript { informant: Guest, news: News }
 
 // Without a reply, it's a note that a guest was provoked into sending. `mind` is as it was sealed.
 pub data Mail { mind: Mind, reply: Reply?, postscripts: List<Postscript> }
+
+pub data Morning { post: List<Mail>, reports: List<Report> }
 
 // What a guest has written and not yet sent.
 data Desk { reply: Reply? = none, due: Day = 0, postscripts: List<Postscript> = [] }
@@ -26,6 +30,8 @@ pub type Refusal =
   | week_over
   | no_more_today
   | awaiting_reply
+  | too_late_to_ask
+  | asked_already
   | too_costly
   | never_happened(Incident)
 
@@ -35,6 +41,7 @@ pub type Week {
   pub readonly day: Day = 0,
   pub readonly purse: Int = starting_purse,
   pub readonly posted: List<Posted> = [],
+  pub readonly asked: List<Enquiry> = [],
   minds: [Mind; guest_count],
   desks: [Desk; guest_count],
 }
@@ -104,7 +111,7 @@ pub type Week {
   }
 
   // Every guinea is accounted for.
-  claim 0 <= @purse == 4 - @posted.sum(sent => amends_in(sent.letter))
+  claim 0 <= @purse == 4 - @posted.sum(sent => amends_in(sent.letter)) - max(@asked.size - 2, 0)
 
 spec fn amends_in(letter: [Sentence]) -> Int {
   letter.count(sentence => sentence.gesture is :amends)
@@ -204,7 +211,20 @@ pub fn Week.opinion(self, guest: Guest, incident: Incident) -> Opinion {
 pub fn Week.is_over(self) -> Bool { @day == verdict_day }
 pub fn Week.is_awaiting(self, guest: Guest) -> Bool { @desks[Int(guest)].reply is not none }
 pub fn Week.has_written(self, guest: Guest) -> Bool { @posted.any(sent => sent.reader == guest) }
-pub fn Week.letters_left(self) -> Int { letters_per_day - @posted.count(sent => sent.day == @day) }
+
+pub fn Week.trips_left(self) -> Int {
+  trips_per_day
+    - @posted.count(sent => sent.day == @day)
+    - @asked.count(enquiry => enquiry.day == @day)
+}
+
+// A report that came with the verdict would be of no use.
+pub fn Week.is_too_late_to_ask(self) -> Bool { @day + 1 >= verdict_day }
+
+// What the next enquiry costs, in guineas.
+pub fn Week.enquiry_cost(self) -> Int {
+  if @asked.size < free_enquiries { 0 } else { 1 }
+}
 
 // The day on which a letter that's posted now would be answered.
 pub fn Week.reply_day(self, guest: Guest) -> Day { min(@day + delay(guest), verdict_day) }
@@ -213,13 +233,13 @@ pub fn Week.refusal(self, reader: Guest, letter: [Sentence]) -> Refusal? {
   // The post takes every letter that keeps to the rules, and no other.
   claim (result is none)
     == (@day < 6
-      and @posted.count(sent => sent.day == @day) < 2
+      and @posted.count(sent => sent.day == @day) + @asked.count(enquiry => enquiry.day == @day) < 2
       and @desks[Int(reader)].reply is none
       and amends_in(letter) <= @purse
       and every sentence in letter { @evening.chain.has(sentence.incident) })
 
   if @is_over() { return :week_over }
-  if @letters_left() <= 0 { return :no_more_today }
+  if @trips_left() <= 0 { return :no_more_today }
   if @is_awaiting(reader) { return :awaiting_reply }
   if letters.cost(letter) > @purse { return :too_costly }
   invented = try letter.first_where(sentence => not @evening.chain.has(sentence.incident))
@@ -262,8 +282,32 @@ pub fn Week.post(edit self, reader: Guest, letter: [Sentence]) {
   @desks[Int(reader)] = Desk { reply: Reply { reaction, before, after: mind }, due }
 }
 
-// Holds the afternoon's meeting, and returns the next morning's post.
-pub fn Week.next_day(edit self) -> List<Mail> {
+// Sends the player's man below stairs. He reports the next morning.
+pub fn Week.ask(edit self, topic: Topic) {
+  enquiry = Enquiry { topic, day: @day }
+  if @is_too_late_to_ask() { fail Refusal.too_late_to_ask }
+  if @trips_left() <= 0 { fail Refusal.no_more_today }
+  if @asked.has(enquiry) { fail Refusal.asked_already }
+  if @enquiry_cost() > @purse { fail Refusal.too_costly }
+  if topic is :incident(incident) and not @evening.chain.has(incident) {
+    fail Refusal.never_happened(incident)
+  }
+
+  @purse -= @enquiry_cost()
+  @asked.push(enquiry)
+}
+
+fn Week.report(self, topic: Topic) -> Report {
+  findings = match topic {
+    :guest(guest) => @evening.chain.map(incident => enquiries.finding(@mind(guest), incident))
+    :incident(incident) => Guest.all.map(guest => enquiries.finding(@mind(guest), incident))
+  }
+
+  Report { topic, day: @day, findings }
+}
+
+// Holds the afternoon's meeting, and returns what the next morning brings.
+pub fn Week.next_day(edit self) -> Morning {
   require not @is_over()
 
   // Gossip is never made up: whatever a guest learns, another guest already knew.
@@ -293,22 +337,23 @@ pub fn Week.next_day(edit self) -> List<Mail> {
     if (old @desks)[Int(guest)].reply is some(reply) {
       if @is_awaiting(guest) {
         identical(@desks[Int(guest)].reply, some(reply))
-          and not result.any(mail => mail.mind.guest == guest)
+          and not result.post.any(mail => mail.mind.guest == guest)
       } else {
-        result.any(mail => mail.mind.guest == guest and identical(mail.reply, some(reply)))
+        result.post.any(mail => mail.mind.guest == guest and identical(mail.reply, some(reply)))
       }
     }
   }
 
   // No reply comes twice, or without a letter.
-  claim every guest: Guest { result.count(mail => mail.mind.guest == guest) <= 1 }
+  claim every guest: Guest { result.post.count(mail => mail.mind.guest == guest) <= 1 }
 
-  claim every mail in result {
+  claim every mail in result.post {
     identical(mail.reply, (old @desks)[Int(mail.mind.guest)].reply)
   }
 
   claim every guest: Guest { (old self).is_awaiting(guest) or not @is_awaiting(guest) }
 
+  pending = @asked.filter(enquiry => enquiry.day == @day)
   @spend_afternoon()
   var post = List<Mail>()
   for at, guest in Guest.all {
@@ -328,7 +373,7 @@ pub fn Week.next_day(edit self) -> List<Mail> {
     }
   }
 
-  post
+  Morning { post, reports: pending.map(enquiry => @report(enquiry.topic)) }
 }
 
 // Ends the day. Each listens to the other as they were on arriving, so it doesn't matter who speaks

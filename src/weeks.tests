@@ -1,4 +1,5 @@
-import ./fixtures { busy_week, letter_of, week_where }
+import ./enquiries { Knowledge }
+import ./fixtures { busy_topics, busy_week, letter_of, week_where }
 import ./minds { Reception }
 import ./model { Delivery, Feeling, Model, Person }
 import ./verdicts
@@ -10,13 +11,13 @@ test "replies arrive over several days, and all by Sunday" {
   var week = week_where([], :aunt, :quill)
   week.post(:duchess, [])
   week.post(:colonel, [])
-  expect senders(week.next_day()) == [:colonel]
+  expect senders(week.next_day().post) == [:colonel]
   week.post(:bishop, [])
-  expect senders(week.next_day()) == []
-  expect senders(week.next_day()) == [:duchess, :bishop]
-  for _ in 0..2 { expect senders(week.next_day()) == [] }
+  expect senders(week.next_day().post) == []
+  expect senders(week.next_day().post) == [:duchess, :bishop]
+  for _ in 0..2 { expect senders(week.next_day().post) == [] }
   week.post(:duchess, [])
-  expect senders(week.next_day()) == [:duchess]
+  expect senders(week.next_day().post) == [:duchess]
   expect week.post(:aunt, []) fails :week_over
 }
 
@@ -34,8 +35,8 @@ test "what can't be posted" {
 test "a reply that waits on the desk gains a postscript" {
   var week = week_where([(:aunt, :hat, :glimpse), (:quill, :hat, :plain)], :aunt, :quill)
   week.post(:aunt, letter_of([(:hat, :excuse(:wasp))]))
-  expect week.next_day().is_empty()
-  [mail] = week.next_day() else panic("one reply was due")
+  expect week.next_day().post.is_empty()
+  [mail] = week.next_day().post else panic("one reply was due")
   some(reply) = mail.reply else panic("it answers a letter")
   expect reply.after.opinion(:hat).is_forgiven() and mail.mind.opinion(:hat).is_resented()
   expect mail.postscripts == [Postscript { informant: :quill, news: :exposed(:hat, :eyewitness) }]
@@ -45,17 +46,52 @@ test "two different excuses are both exposed" {
   var week = week_where([], :colonel, :quill)
   week.post(:colonel, letter_of([(:hat, :excuse(:wound))]))
   week.post(:quill, letter_of([(:hat, :excuse(:love))]))
-  expect week.next_day().flat_map(mail => mail.postscripts.map(postscript => postscript.news))
+  expect week.next_day().post.flat_map(mail => mail.postscripts.map(postscript => postscript.news))
     == [:exposed(:hat, :other_excuse(:love)), :exposed(:hat, :other_excuse(:wound))]
 }
 
 test "a guest who has had no letter writes only about a slander" {
   var week = week_where([(:aunt, :hat, :plain)], :aunt, :quill)
-  expect week.next_day().is_empty() and week.opinion(:quill, :hat).is_resented()
+  expect week.next_day().post.is_empty() and week.opinion(:quill, :hat).is_resented()
   week.post(:aunt, letter_of([(:hat, :blame(:quill))]))
-  [note] = week.next_day() else panic("one note was due")
+  [note] = week.next_day().post else panic("one note was due")
   expect note.reply is none
   expect note.postscripts == [Postscript { informant: :aunt, news: :slandered(:hat) }]
+}
+
+test "what can't be asked" {
+  var week = week_where([], :aunt, :quill)
+  expect week.ask(:incident(:punch)) fails :never_happened(:punch)
+  week.ask(:guest(:aunt))
+  expect week.ask(:guest(:aunt)) fails :asked_already
+  week.post(:aunt, letter_of([(:hat, :amends), (:pug, :amends), (:harp, :amends)]))
+  expect week.ask(:incident(:hat)) fails :no_more_today
+  _ = week.next_day()
+  week.ask(:guest(:aunt))
+  expect week.purse == 1
+  week.ask(:incident(:hat))
+  expect week.purse == 0
+  expect week.post(:quill, []) fails :no_more_today
+  _ = week.next_day()
+  expect week.ask(:guest(:quill)) fails :too_costly
+  for _ in 0..3 { _ = week.next_day() }
+  expect week.ask(:guest(:quill)) fails :too_late_to_ask
+}
+
+test "a report counts that day's letter and meeting, and takes no notice of forgiveness" {
+  var week = week_where(
+    [(:aunt, :trousers, :plain), (:aunt, :bust, :glimpse), (:quill, :trifle, :plain)],
+    :aunt,
+    :quill,
+  )
+
+  week.ask(:guest(:aunt))
+  week.post(:aunt, letter_of([(:trousers, :admit), (:bust, :admit), (:pug, :admit)]))
+  expect week.opinion(:aunt, :trousers).is_forgiven() and week.opinion(:aunt, :bust).is_forgiven()
+  [report] = week.next_day().reports else panic("one report was due")
+  expect report.findings.map(finding => finding.knowledge)
+    == [Knowledge.plain_view, :knows, :knows, :knows, :unaware, :unaware]
+  expect week.next_day().reports.is_empty()
 }
 
 fn expect_same_mind(mind: Mind, person: Person) {
@@ -70,16 +106,28 @@ fn expect_same_mind(mind: Mind, person: Person) {
 
 fn expect_same_week(week: Week, plain: Model) {
   expect week.day == plain.day and week.purse == plain.purse()
+  expect week.trips_left() == plain.trips_left()
   for person in plain.people { expect_same_mind(week.mind(person.guest), person) }
 }
 
+fn ask_both(edit week: Week, edit plain: Model, topic: Topic) {
+  var refusal: Refusal? = none
+  week.ask(topic) catch reason { refusal = reason }
+  expect refusal == plain.ask(topic)
+  expect_same_week(week, plain)
+}
+
 // Plays the week in the game and in the model, comparing them at each step. Returns all the post.
-fn play_both(seed: Int, recipe: [Letter]) -> List<Delivery> {
+fn play_both(seed: Int, recipe: [Letter], does_ask: Bool = false) -> List<Delivery> {
   var week = Week.of_seed(seed)
   var plain = Model(week.evening, week.diary)
   var all_post = List<Delivery>()
   expect_same_week(week, plain)
   for day in 0..6 {
+    if does_ask {
+      for topic in busy_topics(seed, day) { ask_both(edit week, edit plain, topic) }
+    }
+
     for letter in recipe.filter(each_one => each_one.day == day) {
       sentences = letter.worded_for(week.evening.chain)
       refusal = plain.post(letter.reader, sentences)
@@ -88,8 +136,9 @@ fn play_both(seed: Int, recipe: [Letter]) -> List<Delivery> {
       expect_same_week(week, plain)
     }
 
-    post = week.next_day()
+    Morning { post, reports } = week.next_day()
     deliveries = plain.next_day()
+    expect reports == plain.reports.filter(report => report.day == plain.day)
     expect deliveries == post.map(mail => {
       Delivery {
         sender: mail.mind.guest,
@@ -113,6 +162,11 @@ fn play_both(seed: Int, recipe: [Letter]) -> List<Delivery> {
 test "any week agrees with the model" (seed: Int, recipe: List<Letter>) {
   _ = play_both(seed, recipe)
   _ = play_both(seed, busy_week(seed))
+}
+
+test "any week with enquiries agrees with the model" (seed: Int, recipe: List<Letter>) {
+  _ = play_both(seed, recipe, does_ask: true)
+  _ = play_both(seed, busy_week(seed), does_ask: true)
 }
 
 test "the best recipes agree with the model" {

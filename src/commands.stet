@@ -1,11 +1,12 @@
 // Reads what the player types. After the verb, the order of the words doesn't matter, so
 // "blame bishop pug" and "I blame the Bishop for the pug" are the same command.
 import printf
+import ./enquiries { Topic }
 import ./guests { Guest }
 import ./incidents { Incident }
 import ./letters { Excuse, Gesture, Sentence }
 
-pub type Command = write(Guest) | add(List<Sentence>) | plain(Action)
+pub type Command = write(Guest) | add(List<Sentence>) | ask(Topic) | plain(Action)
 
 // The commands that are a single word.
 pub type Action = undo | read | send | burn | wait | story | guests | diary | notes | help | quit
@@ -127,6 +128,15 @@ fn about_each(incidents: [Incident], gesture: Gesture, usage: Str) -> Command {
   :add(incidents.map(incident => Sentence { incident, gesture }))
 }
 
+fn topic_in(words: [Text], usage: Str) -> Topic {
+  nouns = nouns_in(words) catch :misplaced_word { fail Mistake.usage(usage) }
+  match (nouns.guests[..], nouns.incidents[..], nouns.excuses[..]) {
+    ([guest], [], []) => :guest(guest)
+    ([], [incident], []) => :incident(incident)
+    else => fail Mistake.usage(usage)
+  }
+}
+
 pub fn parse(line: Str) -> Command {
   words = keywords(line)
   verb = words.first() else return :plain(:help)
@@ -136,6 +146,7 @@ pub fn parse(line: Str) -> Command {
   }
 
   usage = usage_of(verb) else fail unexpected(verb)
+  if verb == "ask" { return :ask(topic_in(words[1..], usage)) }
   nouns = nouns_in(words[1..])
   match (verb[..], nouns.guests[..], nouns.excuses[..]) {
     ("write", [guest], []) if nouns.incidents.is_empty() => :write(guest)
@@ -153,5 +164,6 @@ table usage_of(verb: Str) -> Str? {
   "excuse" => "excuse INCIDENT EXCUSE, where EXCUSE is wasp, wound, fever or love"
   "blame"  => "blame GUEST for INCIDENT, as in: blame bishop for trousers"
   "amends" => "amends for INCIDENT, as in: amends for trousers"
+  "ask"    => "ask about GUEST, or ask about INCIDENT, as in: ask about duchess"
   else     => none
 }

@@ -104,6 +104,32 @@ test "a letter may be begun with any of a guest's titles" {
   expect parse("WRITE...  ...{title.upper_ascii().replace(" ", " \t")}.") == :write(guest)
 }
 
+test "an enquiry takes every name that a letter does" {
+  verb = each("ask", "ask about")
+  for guest in Guest.all {
+    for title in titles(guest) { expect parse("{verb} {title}") == :ask(:guest(guest)) }
+  }
+
+  for incident in Incident.all {
+    for thing in names_for(incident) { expect parse("{verb} {thing}") == :ask(:incident(incident)) }
+  }
+}
+
+test "an enquiry takes one guest or one incident, and nothing else" {
+  rest = each(
+    "",
+    "wasp",
+    "hat wasp",
+    "aunt love",
+    "hat pug",
+    "aunt quill",
+    "aunt hat",
+    "guests",
+    "aunt and ask quill",
+  )
+  expect parse("ask about {rest}") fails :usage(_)
+}
+
 test "part of a long name, or one that's broken up or misapplied, is still refused" {
   line = each(
     "write her",
@@ -151,7 +177,7 @@ test "an unknown word between an owner and their incident is the one that's quot
 test "a possessive that owns no incident is never ignored" {
   command = each(
     Action.all.map(action => "{action.name}")
-      + ["write aunt", "admit hat", "excuse hat wasp", "blame aunt hat", "amends hat"]
+      + ["write aunt", "admit hat", "excuse hat wasp", "blame aunt hat", "amends hat", "ask aunt"]
   )
 
   _ = parse(command)
@@ -167,7 +193,7 @@ test "a word is called unknown only if it was typed, and no command has it" {
     + Guest.all.map(guest => "{guest.name}")
     + Incident.all.map(incident => "{incident.name}")
     + Excuse.all.map(excuse => "{excuse.name}")
-    + "write admit confess excuse plead blame amends post next sleep exit lavinia thrupp".words()
+    + "write admit confess excuse plead blame amends ask post next sleep exit lavinia thrupp".words()
       .map(word => "{word}")
   first = each(known + ["grovel"])
   for second in known + ["grovel", ""] {

@@ -3,13 +3,15 @@ import ./asides { Asides }
 import ./briefing
 import ./calendar { day_name }
 import ./commands { Command, Mistake }
+import ./enquiries { Topic }
 import ./epilogue
 import ./guests { Guest }
 import ./letters { Sentence }
 import ./notebook { Notebook }
 import ./prose { hanging, paragraph }
 import ./replies
-import ./weeks { Refusal, Week }
+import ./servants
+import ./weeks { Morning, Refusal, Week }
 
 data Draft { reader: Guest, sentences: List<Sentence> = [] }
 
@@ -66,6 +68,7 @@ fn Game.obey(edit self, command: Command) -> Text {
   match command {
     :write(reader) => @begin(reader)
     :add(sentences) => @add(sentences)
+    :ask(topic) => @ask(topic)
     :plain(:undo) => @undo()
     :plain(:read) => {
       draft = @draft else fail Hitch.no_draft
@@ -133,16 +136,30 @@ fn Game.send(edit self) -> Text {
   "{letter}\nYour man runs round with it. Expect an answer on {expected}.\n{@means()}"
 }
 
+fn Game.ask(edit self, topic: Topic) -> Text {
+  @check_desk_is_clear()
+  beer = if @week.enquiry_cost() > 0 { " and a guinea for beer" } else { "" }
+  @week.ask(topic)
+  @draft = none
+  errand = "goes to ask below stairs about {servants.subject(topic)}"
+  paragraph("Mossop takes his bowler{beer}, and {errand}. He will report tomorrow.") + @means()
+}
+
 fn Game.wait(edit self) -> Text {
   @check_desk_is_clear()
   @draft = none
-  post = @week.next_day().post
+  Morning { post, reports } = @week.next_day()
   var pages: List<Text> = [@heading()]
   if post.is_empty() { pages.push("Nothing in the post but a tailor's circular.\n") }
   for mail in post {
     @notebook.record(mail)
     letter = replies.mail_text(mail, edit @asides)
     pages.push("From {mail.mind.guest.title}:\n\n{letter}\n{ruled_line}\n")
+  }
+
+  for report in reports {
+    pages.push("{servants.report_text(report, @notebook.reports)}\n{ruled_line}\n")
+    @notebook.record_report(report)
   }
 
   pages.push(if @week.is_over() { epilogue.page(@week) } else { @agenda() })

@@ -1,7 +1,8 @@
 import crc
+import ./calendar { Day }
 import ./commands { Action }
 import ./evening { Sighting, View }
-import ./fixtures { busy_week, week_where }
+import ./fixtures { busy_topics, busy_week, week_where }
 import ./incidents { Incident }
 import ./letters { Excuse }
 import ./model { Delivery, Feeling, Model, Person }
@@ -53,6 +54,12 @@ test "a refusal says why, and changes nothing" {
     ("write aunt;amends hat pug bust harp", "amends trifle", "haven't the guineas"),
     ("write aunt;send", "write aunt", "before one has been answered"),
     ("write aunt;send;write quill;send", "write bishop", "no more today"),
+    ("write aunt;send;write quill;send", "ask bishop", "no more today"),
+    ("write aunt;send;ask aunt", "write bishop", "no more today"),
+    ("write aunt;admit hat", "ask quill", "still on the desk"),
+    ("write aunt", "ask orchid", "Nothing happened to any orchid"),
+    ("ask hat;write aunt", "ask about the Bishop's hat", "asked that already"),
+    ("wait;wait;wait;wait;wait;write aunt", "ask aunt", "too late for enquiries"),
   )
 
   var game = quiet_game()
@@ -95,6 +102,7 @@ type Step =
   | plead(Incident, Excuse)
   | accuse(Incident, Guest)
   | pay(Incident)
+  | enquire(Topic)
   | noise(Text)
 
 fn Step.line(self) -> Text {
@@ -105,6 +113,7 @@ fn Step.line(self) -> Text {
     :plead(incident, excuse) => "excuse {incident.name} {excuse.name}"
     :accuse(incident, guest) => "blame {guest.name} {incident.name}"
     :pay(incident) => "amends {incident.name}"
+    :enquire(topic) => "ask {printed.name_of(topic)}"
     :noise(text) => text
   }
 }
@@ -195,6 +204,17 @@ fn Game.send_letter(edit self, letter: Letter) -> List<Sentence>? {
   taken
 }
 
+// Types a day's enquiries. The game has to take just those that the model does.
+fn Game.make_enquiries(edit self, edit plain: Model, day: Day) {
+  for topic in busy_topics(@seed, day) {
+    is_free = plain.is_asking_free()
+    is_taken = plain.ask(topic) is none
+    answer = @respond("ask about {printed.name_of(topic)}")
+    expect answer.starts_with("Mossop takes") == is_taken
+    expect answer.contains("a guinea for beer") == (is_taken and not is_free)
+  }
+}
+
 // A letter that was sent, and how the model says that its reader felt on finishing it.
 data Sent { sentences: List<Sentence>, reader: Person }
 
@@ -256,10 +276,11 @@ fn expect_verdict(sunday: Str, plain: Model) {
 }
 
 // Types a week into the game, and checks all that "wait" prints against the model.
-fn check_transcript(take game: Game, recipe: [Letter]) -> Ending {
+fn check_transcript(take game: Game, recipe: [Letter], does_ask: Bool = false) -> Ending {
   var plain = Model(game.week.evening, game.week.diary)
   var unanswered = Map<Guest, Sent>(), morning = ""
   for day in 0..6 {
+    if does_ask { game.make_enquiries(edit plain, day) }
     for letter in recipe.filter(each_one => each_one.day == day) {
       sentences = game.send_letter(letter)
       expect (plain.post(letter.reader, sentences else []) is none) == (sentences is not none)
@@ -276,6 +297,7 @@ fn check_transcript(take game: Game, recipe: [Letter]) -> Ending {
     post = printed.post_in(morning)
     deliveries = plain.next_day()
     expect post.map(received => received.sender) == deliveries.map(delivery => delivery.sender)
+    expect printed.reports_in(morning, day + 1) == plain.reports.filter(report => report.day > day)
     for index, received in post {
       sender = received.sender
       expect_news(received, deliveries[index], plain.people[Int(sender)].mood())
@@ -307,6 +329,35 @@ test "the post and the verdict are printed truly in busy weeks, and for every en
     + List.filled_by(20, seed => check_transcript(Game(seed), recipes.best_known))
     + [check_transcript(quiet_game(), [])]
   expect Ending.all.filter(ending => ends.has(ending)) == Ending.all
+}
+
+test "each enquiry's one report is printed, the next morning" (seed: Int, recipe: List<Letter>) {
+  set_time_limit(120s)
+  _ = check_transcript(Game(seed), recipe, does_ask: true)
+  _ = check_transcript(Game(seed), busy_week(seed), does_ask: true)
+}
+
+// The twin sends whatever letters the enquiries leave trips and guineas for.
+test "the same letters bring the same post and verdict, with or without enquiries" (seed: Int) {
+  set_time_limit(120s)
+  var game = Game(seed), twin = Game(seed)
+  recipe = busy_week(seed)
+  for day in 0..6 {
+    for topic in busy_topics(seed, day) { _ = game.respond("ask {printed.name_of(topic)}") }
+    for letter in recipe.filter(each_one => each_one.day == day) {
+      taken = game.send_letter(letter) else continue
+      _ = twin.type_in(["write {letter.reader.name}"] + taken.map(line_for) + ["send"])
+    }
+
+    expect_same_post(edit game, edit twin)
+  }
+}
+
+fn expect_same_post(edit game: Game, edit twin: Game) {
+  morning = game.respond("wait")
+  twin_morning = twin.respond("wait")
+  expect printed.post_in(morning) == printed.post_in(twin_morning)
+  if game.is_finished() { expect morning == twin_morning }
 }
 
 fn expected_entry(feeling: Feeling) -> Text {
@@ -499,4 +550,69 @@ test "the Duchess misses one where she would have noticed all six, but not her o
 // The checksum has to be renewed if the wording of these pages is changed on purpose.
 test "evenings 0 to 199 print what they always have" {
   expect crc.crc32(0, List.filled_by(200, silent_week).join("")) == 0xe371253b
+}
+
+fn Game.expect_asked(edit self, topics: [Text]) {
+  for topic in topics { expect @respond("ask {topic}").starts_with("Mossop takes") }
+}
+
+fn comes_before(page: Str, first: Str, second: Str) -> Bool {
+  page.cut_text(first) is (_, some(rest)) and rest.contains(second)
+}
+
+test "an enquiry puts a blank sheet away" {
+  var game = Game(7)
+  expect game.type_in(["write aunt", "ask aunt", "send"]).contains("no letter in hand")
+}
+
+test "enquiries and amends come out of one purse" {
+  var game = Game(7)
+  game.expect_asked(["duchess", "colonel"])
+  _ = game.respond("wait")
+  game.expect_asked(["bishop", "aunt"])
+  expect game.type_in(["wait", "ask quill"]).contains("You have 1 guinea,")
+  expect game.type_in(["write colonel", "amends trifle"]).starts_with("  \"")
+  expect game.type_in(["amends harp"]).contains("haven't the guineas")
+  expect game.type_in(["send", "wait", "ask harp"]).contains("haven't the guineas")
+  expect game.week.trips_left() == 2
+}
+
+test "the free enquiries need no guinea, and a report follows the post" {
+  var game = Game(7)
+  expect game.type_in(["write colonel", "amends trousers trifle shawl harp", "send"])
+    .contains("You have 0 guineas")
+  game.expect_asked(["colonel"])
+  expect comes_before(game.respond("wait"), "From the Colonel:", "Mossop, on the Colonel:")
+  game.expect_asked(["duchess"])
+  expect game.respond("ask aunt").contains("haven't the guineas")
+}
+
+test "a refused enquiry isn't counted" {
+  var game = Game(7)
+  for line in ["ask", "ask wasp", "ask colonel bishop", "ask the Colonel about the trifle"] {
+    expect game.respond(line).starts_with("The correct form is: ask about")
+  }
+
+  expect game.respond("ask about the pug").starts_with("Nothing happened to any pug.")
+  expect game.respond("ask about the butler").starts_with("\"butler\" is not in your")
+  expect game.type_in(["write colonel", "admit trifle", "ask duchess"])
+    .contains("still on the desk")
+  _ = game.respond("burn")
+  game.expect_asked(["duchess"])
+  expect game.respond("ask duchess").contains("asked that already")
+  expect game.week.trips_left() == 1 and game.week.enquiry_cost() == 0
+  for _ in 0..5 { _ = game.respond("wait") }
+  expect game.respond("ask colonel").contains("too late for enquiries")
+}
+
+test "three enquiries change no word of the post, or of Sunday" {
+  var game = Game(7)
+  _ = game.type_in(["write colonel", "admit trifle", "send"])
+  var twin = copy game
+  for topic in ["duchess", "trousers", "colonel"] {
+    game.expect_asked([topic])
+    for _ in 0..2 { expect_same_post(edit game, edit twin) }
+  }
+
+  expect game.is_finished()
 }

@@ -1,4 +1,6 @@
-// What the player has gathered from the post. It's given nothing else, so it can't leak a secret.
+// What the player has gathered from the post and from Mossop. It's given nothing else, so it can't
+// leak a secret.
+import ./enquiries { Report }
 import ./epilogue
 import ./guests { Guest }
 import ./incidents { Incident }
@@ -10,7 +12,11 @@ import ./weeks { Mail }
 
 const key = "Each ! is a measure of resentment. A sentence that works removes two, or three if it flatters, and a guest will overlook one in all. A - is something that they didn't know of, and (wasp) is forgiven on that excuse."
 
-pub type Notebook { last_heard: Map<Guest, Mind> = Map(), replied: Set<Guest> = Set() }
+pub type Notebook {
+  last_heard: Map<Guest, Mind> = Map(),
+  replied: Set<Guest> = Set(),
+  pub readonly reports: List<Report> = [],
+}
 
 pub fn Notebook.new() -> Notebook { Notebook {} }
 
@@ -21,6 +27,8 @@ pub fn Notebook.record(edit self, mail: Mail) {
   @last_heard[guest] = mail.mind
   if mail.reply is not none { @replied.add(guest) }
 }
+
+pub fn Notebook.record_report(edit self, report: Report) { @reports.push(report) }
 
 pub fn Notebook.page(self, chain: [Incident]) -> Text {
   grid = epilogue.incident_grid(chain, (guest, incident) => {

@@ -1,5 +1,7 @@
 // Reads what the game prints, and words what to type. It knows each guest's turns of phrase, and
 // nothing of any week.
+import ./calendar { Day }
+import ./enquiries { Finding, Knowledge, Report, Topic }
 import ./guests { Guest }
 import ./incidents { Incident }
 import ./letters { Sentence }
@@ -19,14 +21,21 @@ pub fn line_for(sentence: Sentence) -> Text {
   }
 }
 
+pub fn name_of(topic: Topic) -> Text {
+  match topic {
+    :guest(guest) => guest.title
+    :incident(incident) => "the {incident.name}"
+  }
+}
+
 pub fn paragraphs_of(text: Str) -> List<Text> {
   text.trim().split_text("\n\n").map(block => block.replace("\n", " "))
 }
 
-// The letters in what "wait" prints.
+// The letters in what "wait" prints, which all come before any report.
 pub fn post_in(morning: Str) -> List<Received> {
   var post = List<Received>(), open: Received? = none
-  for block in paragraphs_of(morning) {
+  for block in paragraphs_of(morning.cut_text("\nMossop, on ").0) {
     if Guest.all.first_where(guest => block == "From {guest.title}:") is some(sender) {
       open = Received { sender, paragraphs: [] }
     } else if block.starts_with("-----") {
@@ -37,6 +46,44 @@ pub fn post_in(morning: Str) -> List<Received> {
   }
 
   post
+}
+
+const topics: List<Topic> = Guest.all.map(guest => Topic.guest(guest))
+  + Incident.all.map(incident => Topic.incident(incident))
+
+// Mossop's reports in what "wait" prints.
+pub fn reports_in(morning: Str, day: Day) -> List<Report> {
+  blocks = morning.split_text("\n\n").list()
+  var reports = List<Report>()
+  for at, block in blocks {
+    topic = topics.first_where(each_one => block == "Mossop, on {name_of(each_one)}:") else continue
+    findings = blocks[at + 2].lines().map(line => {
+      knowledge: Knowledge = match line.words().list()[1..] {
+        ["had", "a", "plain", "view", ..] => :plain_view
+        ["knows", "of", "it", ..] => :knows
+        ["doesn't", "know", "of", "it", ..] => :unaware
+        else => panic("a report says one of three things")
+      }
+
+      finding_for(topic, line.words().list()[0], knowledge)
+    })
+
+    reports.push(Report { topic, day, findings })
+  }
+
+  reports
+}
+
+// `name` is an incident's if the topic is a guest, and otherwise a guest's.
+fn finding_for(topic: Topic, name: Str, knowledge: Knowledge) -> Finding {
+  match (topic, Guest.from_name(name), Incident.from_name(name)) {
+    (:guest(guest), _, some(incident)) | (:incident(incident), some(guest), _) => Finding {
+      guest,
+      incident,
+      knowledge,
+    }
+    else => panic("that name doesn't belong in this report")
+  }
 }
 
 // Whether the text has one of the guest's wordings of the cue.

@@ -1,6 +1,7 @@
 import crc
 import ./calendar { Day }
 import ./commands { Action }
+import ./enquiries { Knowledge, Report }
 import ./evening { Sighting, View }
 import ./fixtures { busy_topics, busy_week, week_where }
 import ./incidents { Incident }
@@ -376,42 +377,82 @@ fn expected_mood(person: Person) -> Text {
   if is_lost { "lost" } else { person.mood().name }
 }
 
-// `heard` has each guest who has written, as the model had them when their last letter came. Only
-// those in `replied` have said all that they know.
-fn Game.expect_notes(edit self, heard: Map<Guest, Person>, replied: Set<Guest>) {
+table expected_mark(knowledge: Knowledge) -> Str {
+  :plain_view => "plain"
+  :knows      => "knows"
+  :unaware    => "-"
+}
+
+// The notes as the player would keep them by hand, a cell at a time. `heard` has each guest who has
+// written, as the model had them when their last letter came. Only those in `replied` have said all
+// that they know.
+data Jottings {
+  heard: Map<Guest, Person> = Map(),
+  replied: Set<Guest> = Set(),
+  cells: Map<(Guest, Incident), Text> = Map(),
+  reports: List<Report> = [],
+}
+
+fn Jottings.cell(self, guest: Guest, incident: Incident) -> Text {
+  @cells.get((guest, incident)) else "?"
+}
+
+fn Jottings.next_day(edit self, edit plain: Model) {
+  for delivery in plain.next_day() {
+    person = plain.people[Int(delivery.sender)]
+    @heard[person.guest] = person
+    if delivery.reaction is not none { @replied.add(person.guest) }
+    if not @replied.has(person.guest) { continue }
+    for incident, feeling in person.feelings {
+      @cells[(person.guest, incident)] = expected_entry(feeling)
+    }
+  }
+
+  for report in plain.reports.filter(each_one => each_one.day == plain.day) {
+    @reports.push(Report {
+      ..report,
+      findings: report.findings.sorted_by(finding => Int(finding.knowledge)),
+    })
+
+    for finding in report.findings {
+      if @cell(finding.guest, finding.incident) is "?" | "-" {
+        @cells[(finding.guest, finding.incident)] = expected_mark(finding.knowledge)
+      }
+    }
+  }
+}
+
+fn Game.expect_notes(edit self, jottings: Jottings) {
   notes = @respond("notes")
+  expect printed.listed_reports(notes) == jottings.reports
   for guest in Guest.all {
-    mood = heard.get(guest).map(person => expected_mood(person))
+    mood = jottings.heard.get(guest).map(person => expected_mood(person))
     expect printed.mood_in(notes, guest) == mood
     for incident in @week.evening.chain {
-      entry = if replied.has(guest) { expected_entry(heard[guest].feelings[incident]) } else { "?" }
-      expect printed.entry_in(notes, guest, incident) == entry
+      expect printed.entry_in(notes, guest, incident) == jottings.cell(guest, incident)
     }
 
     sheet = @respond("write {guest.name}")
     if sheet.starts_with("You take a fresh sheet") {
       expect printed.mood_in(sheet, guest) == mood
-      expect replied.has(guest) or not sheet.contains("Unforgiven")
+      expect jottings.replied.has(guest) or not sheet.contains("Unforgiven")
       _ = @respond("burn")
     }
   }
 }
 
-fn check_notes(seed: Int, recipe: [Letter]) {
-  var game = Game(seed), plain = Model(game.week.evening, game.week.diary)
-  var heard = Map<Guest, Person>(), replied = Set<Guest>()
+fn check_notes(seed: Int, recipe: [Letter], does_ask: Bool = false) {
+  var game = Game(seed), plain = Model(game.week.evening, game.week.diary), jottings = Jottings {}
   for day in 0..6 {
-    game.expect_notes(heard, replied)
+    if does_ask { game.make_enquiries(edit plain, day) }
+    game.expect_notes(jottings)
     for letter in recipe.filter(each_one => each_one.day == day) {
       if game.send_letter(letter) is some(taken) { _ = plain.post(letter.reader, taken) }
-      game.expect_notes(heard, replied)
+      game.expect_notes(jottings)
     }
 
     _ = game.respond("wait")
-    for delivery in plain.next_day() {
-      heard[delivery.sender] = plain.people[Int(delivery.sender)]
-      if delivery.reaction is not none { replied.add(delivery.sender) }
-    }
+    jottings.next_day(edit plain)
   }
 }
 
@@ -419,6 +460,12 @@ test "the notes show each guest as their last letter left them" (seed: Int, reci
   set_time_limit(120s)
   check_notes(seed, recipe)
   check_notes(seed, busy_week(seed))
+}
+
+test "a report fills in the notes until a letter replaces it" (seed: Int, recipe: List<Letter>) {
+  set_time_limit(120s)
+  check_notes(seed, recipe, does_ask: true)
+  check_notes(seed, busy_week(seed), does_ask: true)
 }
 
 // Something that the player isn't told: what a guest saw, or whom Miss Quill visits.
@@ -615,4 +662,73 @@ test "three enquiries change no word of the post, or of Sunday" {
   }
 
   expect game.is_finished()
+}
+
+fn Game.column(edit self, guest: Guest) -> Text {
+  notes = @respond("notes")
+  @week.evening.chain.map(incident => printed.entry_in(notes, guest, incident)).join(" ")
+}
+
+fn Game.row(edit self, incident: Incident) -> Text {
+  notes = @respond("notes")
+  Guest.all.map(guest => printed.entry_in(notes, guest, incident)).join(" ")
+}
+
+test "reports on two guests come in order, and fill their columns" {
+  var game = Game(7)
+  game.expect_asked(["about Her Grace", "colonel"])
+  for line in ["write bishop", "ask aunt"] { expect game.respond(line).contains("no more today") }
+  for guest in Guest.all { expect game.column(guest) == "? ? ? ? ? ?" }
+  tuesday = game.respond("wait")
+  expect tuesday.contains("You have 4 guineas")
+  expect comes_before(tuesday, "Mossop, on the Duchess:", "Mossop, on the Colonel:")
+  expect game.column(:duchess) == "plain plain - - - -"
+  expect game.column(:colonel) == "knows - plain knows - knows"
+  for guest in Guest.all[2..] { expect game.column(guest) == "? ? ? ? ? ?" }
+  expect game.type_in(["notes"]).contains("\"plain\" is a plain view, and \"knows\" is")
+}
+
+test "a report on an incident fills its row, and a later one is listed too" {
+  var game = Game(7)
+  _ = game.type_in(["ask about the Colonel's regimental trifle", "wait"])
+  for incident in copy game.week.evening.chain {
+    expect game.row(incident) == if incident == :trifle { "- plain knows - -" } else { "? ? ? ? ?" }
+  }
+
+  _ = game.type_in(["wait", "ask trifle", "wait"])
+  expect game.row(:trifle) == "knows plain knows - -"
+  expect game.respond("notes").lines().last_items(8) == [
+    "  Tuesday   On the trifle.",
+    "            Plain view: colonel",
+    "            Knew: bishop",
+    "            Didn't know: duchess, aunt, quill",
+    "  Thursday  On the trifle.",
+    "            Plain view: colonel",
+    "            Knew: duchess, bishop",
+    "            Didn't know: aunt, quill",
+  ]
+}
+
+test "a reply replaces a column that a report had filled" {
+  var game = Game(7)
+  _ = game.type_in(["ask bishop", "write bishop", "admit orchid trifle", "send", "wait"])
+  expect game.column(:bishop) == "plain plain knows knows knows -"
+  _ = game.respond("wait")
+  expect game.column(:bishop) == "!!! !!! forgiven !!! !!!!!!! -"
+}
+
+test "a report changes only what a guest didn't know of when they last wrote" {
+  var game = Game(7)
+  _ = game.type_in(["write bishop", "send", "wait", "wait", "wait"])
+  _ = game.type_in(["write bishop", "send", "ask bishop", "wait"])
+  expect game.column(:bishop) == "!!! !!! !!! !!! - knows"
+  _ = game.respond("wait")
+  expect game.column(:bishop) == "!!!! !!!! !!!! !!!! - !!"
+}
+
+test "a note from a guest who has never replied leaves their column alone" {
+  var game = Game { seed: 0, week: week_where([(:bishop, :pug, :plain)], :colonel, :bishop) }
+  morning =
+    game.type_in(["ask bishop", "wait", "write colonel", "blame bishop hat", "send", "wait"])
+  expect morning.contains("From the Bishop:") and game.column(:bishop) == "- - - plain - -"
 }

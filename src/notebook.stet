@@ -1,16 +1,20 @@
 // What the player has gathered from the post and from Mossop. It's given nothing else, so it can't
 // leak a secret.
-import ./enquiries { Report }
+import ./calendar { day_name }
+import ./enquiries { Finding, Knowledge, Report }
 import ./epilogue
 import ./guests { Guest }
 import ./incidents { Incident }
 import ./minds { Mind }
 import ./opinions { Opinion }
-import ./prose { paragraph }
+import ./prose { hanging, paragraph }
+import ./servants
 import ./verdicts
 import ./weeks { Mail }
 
 const key = "Each ! is a measure of resentment. A sentence that works removes two, or three if it flatters, and a guest will overlook one in all. A - is something that they didn't know of, and (wasp) is forgiven on that excuse."
+
+const reports_key = "By Mossop's account, \"plain\" is a plain view, and \"knows\" is something glimpsed, heard of or read. Either may have been forgiven."
 
 pub type Notebook {
   last_heard: Map<Guest, Mind> = Map(),
@@ -31,13 +35,47 @@ pub fn Notebook.record(edit self, mail: Mail) {
 pub fn Notebook.record_report(edit self, report: Report) { @reports.push(report) }
 
 pub fn Notebook.page(self, chain: [Incident]) -> Text {
-  grid = epilogue.incident_grid(chain, (guest, incident) => {
-    if @replied.has(guest) { entry(@last_heard[guest].opinion(incident)) } else { "?" }
-  })
-
+  grid = epilogue.incident_grid(chain, (guest, incident) => @cell(guest, incident))
   moods = @last_heard.map((_, mind) => mood_text(mind)).join(" ")
-  footnotes = "{key}\n\n{moods}"
-  "YOUR NOTES, FROM THEIR LAST LETTERS\n\n{grid}\n{paragraph(footnotes.trim_end())}"
+  full_key = if @reports.is_empty() { key } else { "{key} {reports_key}" }
+  footnotes = paragraph("{full_key}\n\n{moods}".trim_end())
+  "YOUR NOTES, FROM THEIR LAST LETTERS\n\n{grid}\n{footnotes}{@report_list()}"
+}
+
+// Guests never forget, so a report from before their last letter can't disagree with a - in it.
+fn Notebook.cell(self, guest: Guest, incident: Incident) -> Text {
+  heard = if @replied.has(guest) { entry(@last_heard[guest].opinion(incident)) } else { "?" }
+  if heard is "?" | "-" and @latest_finding(guest, incident) is some(finding) {
+    return mark(finding.knowledge)
+  }
+
+  heard
+}
+
+fn Notebook.latest_finding(self, guest: Guest, incident: Incident) -> Finding? {
+  for report in reverse @reports {
+    for finding in report.findings {
+      if finding.guest == guest and finding.incident == incident { return finding }
+    }
+  }
+
+  none
+}
+
+fn Notebook.report_list(self) -> Text {
+  if @reports.is_empty() { return "" }
+  var list = "\nWHAT MOSSOP HAS REPORTED\n\n"
+  for report in @reports {
+    facts = servants.summary(report.topic, report.findings)
+    list.add(
+      hanging(
+        "  {day_name(report.day).pad_end(10)}",
+        "On {servants.subject(report.topic)}.\n{facts}",
+      )
+    )
+  }
+
+  list
 }
 
 // What's still open between the player and one guest, for when they begin a letter. Until the
@@ -61,6 +99,12 @@ fn entry(opinion: Opinion) -> Text {
   if opinion.is_resented() { return "!".repeat(opinion.grudge) }
   if not opinion.is_known() { return "-" }
   if opinion.story is :believed(excuse) { "({excuse.name})" } else { "forgiven" }
+}
+
+table mark(knowledge: Knowledge) -> Str {
+  :plain_view => "plain"
+  :knows      => "knows"
+  :unaware    => "-"
 }
 
 fn mood_text(mind: Mind) -> Text {

@@ -1,6 +1,6 @@
 // Reads what the game prints, and words what to type. It knows each guest's turns of phrase, and
 // nothing of any week.
-import ./calendar { Day }
+import ./calendar { Day, day_name }
 import ./enquiries { Finding, Knowledge, Report, Topic }
 import ./guests { Guest }
 import ./incidents { Incident }
@@ -111,6 +111,43 @@ pub fn entry_in(notes: Str, guest: Guest, incident: Incident) -> Text {
   rows = notes.lines().map(line => line.words().list())
   row = rows.first_where(words => words.first() == incident.name) else panic("it has no row")
   row[1 + Int(guest)]
+}
+
+// The reports that "notes" lists under its table.
+pub fn listed_reports(notes: Str) -> List<Report> {
+  (_, some(list)) = notes.cut_text("WHAT MOSSOP HAS REPORTED\n\n") else return []
+  var reports = List<Report>()
+  for line in list.lines() {
+    if topics.first_where(each_one => line[12..] == "On {name_of(each_one)}.") is some(topic) {
+      reports.push(Report { topic, day: day_in(line), findings: [] })
+    } else {
+      edit report = reports[reports.size - 1]
+      report.findings.extend(findings_in(line.trim(), report.topic))
+    }
+  }
+
+  reports
+}
+
+fn day_in(line: Str) -> Day {
+  for day in 0..=6 {
+    if line.contains(day_name(day)) { return day }
+  }
+
+  panic("it names no day")
+}
+
+// Reads a line such as "Knew: hat, harp".
+fn findings_in(line: Str, topic: Topic) -> List<Finding> {
+  (heading, some(list)) = line.cut(':') else panic("it has no heading")
+  knowledge: Knowledge = match heading {
+    "Plain view" => :plain_view
+    "Knew" => :knows
+    "Didn't know" => :unaware
+    else => panic("a report says one of three things")
+  }
+
+  list.split(',').map(name => finding_for(topic, name.trim(), knowledge))
 }
 
 // How the guest felt, if the notes or a fresh sheet say so.

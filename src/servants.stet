@@ -42,17 +42,38 @@ pub fn report_text(report: Report, earlier: [Report]) -> Text {
 }
 
 fn finding_line(topic: Topic, finding: Finding) -> Text {
-  Finding { guest, incident, knowledge } = finding
-  match topic {
-    :guest(_) => "  {incident.name.pad_end(10)}{fact(knowledge)}\n"
-    :incident(_) => "  {guest.name.pad_end(10)}{fact(knowledge).pad_end(22)}({servant(guest)})\n"
-  }
+  line = "  {name_in(topic, finding).pad_end(10)}{fact(finding.knowledge)}"
+  if topic is :guest(_) { "{line}\n" } else { "{line.pad_end(34)}({servant(finding.guest)})\n" }
+}
+
+// What tells one finding from the others on the same topic.
+fn name_in(topic: Topic, finding: Finding) -> Text {
+  if topic is :guest(_) { finding.incident.name } else { finding.guest.name }
 }
 
 table fact(knowledge: Knowledge) -> Str {
   :plain_view => "had a plain view"
   :knows      => "knows of it"
   :unaware    => "doesn't know of it"
+}
+
+// The bare facts, with a line for each of the three things that he has said.
+pub fn summary(topic: Topic, findings: [Finding]) -> Text {
+  var lines = List<Text>()
+  for knowledge in Knowledge.all {
+    names = findings
+      .filter(finding => finding.knowledge == knowledge)
+      .map(finding => name_in(topic, finding))
+    if not names.is_empty() { lines.push("{heading(knowledge)}: {names.join(", ")}") }
+  }
+
+  lines.join("\n")
+}
+
+table heading(knowledge: Knowledge) -> Str {
+  :plain_view => "Plain view"
+  :knows      => "Knew"
+  :unaware    => "Didn't know"
 }
 
 table visits(guest: Guest) -> List<Text> {

@@ -106,7 +106,9 @@ fn Game.begin(edit self, reader: Guest) -> Text {
   recollection = briefing.recollection(@week.evening.recollections[Int(reader)])
   memory = @notebook.reminder(reader, recollection)
   incidents = @week.evening.chain.map(incident => incident.name).join(", ")
-  paragraph("You take a fresh sheet. {memory}\nOn your conscience: {incidents}.")
+  paragraph("You take a fresh sheet. {memory}")
+    + @notebook.reported_of(reader)
+    + paragraph("On your conscience: {incidents}.")
 }
 
 fn Game.add(edit self, sentences: [Sentence]) -> Text {

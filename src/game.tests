@@ -422,6 +422,19 @@ fn Jottings.next_day(edit self, edit plain: Model) {
   }
 }
 
+fn Jottings.reminder(self, guest: Guest) -> Map<Incident, (Day, Knowledge)> {
+  var latest = Map<Incident, (Day, Knowledge)>()
+  for report in @reports {
+    for finding in report.findings.filter(each_one => each_one.guest == guest) {
+      if finding.knowledge == :plain_view or not @replied.has(guest) {
+        latest[finding.incident] = (report.day, finding.knowledge)
+      }
+    }
+  }
+
+  latest
+}
+
 fn Game.expect_notes(edit self, jottings: Jottings) {
   notes = @respond("notes")
   expect printed.listed_reports(notes) == jottings.reports
@@ -436,6 +449,7 @@ fn Game.expect_notes(edit self, jottings: Jottings) {
     if sheet.starts_with("You take a fresh sheet") {
       expect printed.mood_in(sheet, guest) == mood
       expect jottings.replied.has(guest) or not sheet.contains("Unforgiven")
+      expect printed.reported_in(sheet, guest) == jottings.reminder(guest)
       _ = @respond("burn")
     }
   }
@@ -709,12 +723,14 @@ test "a report on an incident fills its row, and a later one is listed too" {
   ]
 }
 
-test "a reply replaces a column that a report had filled" {
+test "a reply replaces a column that a report had filled, but a sheet keeps the plain views" {
   var game = Game(7)
   _ = game.type_in(["ask bishop", "write bishop", "admit orchid trifle", "send", "wait"])
   expect game.column(:bishop) == "plain plain knows knows knows -"
   _ = game.respond("wait")
   expect game.column(:bishop) == "!!! !!! forgiven !!! !!!!!!! -"
+  expect game.respond("write bishop")
+    .contains("Mossop reported on Tuesday:\n  Plain view: trousers, train\nOn your conscience")
 }
 
 test "a report changes only what a guest didn't know of when they last wrote" {
@@ -731,4 +747,16 @@ test "a note from a guest who has never replied leaves their column alone" {
   morning =
     game.type_in(["ask bishop", "wait", "write colonel", "blame bishop hat", "send", "wait"])
   expect morning.contains("From the Bishop:") and game.column(:bishop) == "- - - plain - -"
+}
+
+test "a fresh sheet has the latest from both kinds of report" {
+  var game = Game(7)
+  _ = game.type_in(["ask duchess", "wait", "wait", "ask trifle", "wait"])
+  expect game.respond("write duchess").lines()[2..7] == [
+    "Mossop reported on Tuesday:",
+    "  Plain view: trousers, train",
+    "  Didn't know: shawl, orchid, harp",
+    "Mossop reported on Thursday:",
+    "  Knew: trifle",
+  ]
 }

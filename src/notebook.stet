@@ -1,6 +1,6 @@
 // What the player has gathered from the post and from Mossop. It's given nothing else, so it can't
 // leak a secret.
-import ./calendar { day_name }
+import ./calendar { Day, day_name }
 import ./enquiries { Finding, Knowledge, Report }
 import ./epilogue
 import ./guests { Guest }
@@ -45,17 +45,17 @@ pub fn Notebook.page(self, chain: [Incident]) -> Text {
 // Guests never forget, so a report from before their last letter can't disagree with a - in it.
 fn Notebook.cell(self, guest: Guest, incident: Incident) -> Text {
   heard = if @replied.has(guest) { entry(@last_heard[guest].opinion(incident)) } else { "?" }
-  if heard is "?" | "-" and @latest_finding(guest, incident) is some(finding) {
+  if heard is "?" | "-" and @latest_finding(guest, incident) is some((_, finding)) {
     return mark(finding.knowledge)
   }
 
   heard
 }
 
-fn Notebook.latest_finding(self, guest: Guest, incident: Incident) -> Finding? {
+fn Notebook.latest_finding(self, guest: Guest, incident: Incident) -> (Day, Finding)? {
   for report in reverse @reports {
     for finding in report.findings {
-      if finding.guest == guest and finding.incident == incident { return finding }
+      if finding.guest == guest and finding.incident == incident { return (report.day, finding) }
     }
   }
 
@@ -93,6 +93,24 @@ pub fn Notebook.reminder(self, guest: Guest, recollection: Str) -> Text {
 
   if grievances.is_empty() { return mood_text(mind) }
   "{mood_text(mind)} Unforgiven: {grievances.join(", ")}"
+}
+
+// Mossop's latest word on one guest, for when the player begins a letter. A reply says all the
+// rest, but needn't give away a plain view.
+pub fn Notebook.reported_of(self, guest: Guest) -> Text {
+  var latest = Incident.all.filter_map(incident => @latest_finding(guest, incident))
+  if @replied.has(guest) {
+    latest.retain(((_, finding)) => finding.knowledge == :plain_view)
+  }
+
+  latest.sort_by(((day, _)) => day)
+  var text = ""
+  for same_day in latest.chunks_by(((day, _)) => day) {
+    facts = servants.summary(:guest(guest), same_day.map(((_, finding)) => finding))
+    text.add("Mossop reported on {day_name(same_day[0].0)}:\n{hanging("  ", facts)}")
+  }
+
+  text
 }
 
 fn entry(opinion: Opinion) -> Text {

@@ -129,6 +129,21 @@ pub fn listed_reports(notes: Str) -> List<Report> {
   reports
 }
 
+// What a fresh sheet recalls of Mossop's reports on its reader, and the day of each.
+pub fn reported_in(sheet: Str, reader: Guest) -> Map<Incident, (Day, Knowledge)> {
+  var reported = Map<Incident, (Day, Knowledge)>()
+  for part in sheet.split_text("Mossop reported on ").list()[1..] {
+    for line in part.lines().filter(each_one => each_one.starts_with("  ")) {
+      for finding in findings_in(line.trim(), :guest(reader)) {
+        expect not reported.has(finding.incident)
+        reported[finding.incident] = (day_in(part), finding.knowledge)
+      }
+    }
+  }
+
+  reported
+}
+
 fn day_in(line: Str) -> Day {
   for day in 0..=6 {
     if line.contains(day_name(day)) { return day }

@@ -501,14 +501,18 @@ fn twin_of(week: Week, secret: Secret) -> Week {
   Week(evening, diary)
 }
 
-// Types the same week into two games that differ by a secret. Until a morning's post tells them
-// apart, nothing else may.
-fn check_secret(seed: Int, secret: Secret) {
+// Types the same week into two games that differ by a secret. Until a morning's post or reports
+// tell them apart, nothing else may.
+fn check_secret(seed: Int, secret: Secret, does_ask: Bool = false) {
   var game = Game(seed), twin = Game { seed, week: twin_of(game.week, secret) }
   expect game.opening() == twin.opening()
   recipe = busy_week(seed)
   for day in 0..6 {
     var lines = List<Text>()
+    if does_ask {
+      lines = busy_topics(seed, day).map(topic => "ask {printed.name_of(topic)}")
+    }
+
     for letter in recipe.filter(each_one => each_one.day == day) {
       lines.push("write {letter.reader.name}")
       lines.extend(letter.worded_for(game.week.evening.chain).map(line_for))
@@ -523,6 +527,7 @@ fn check_secret(seed: Int, secret: Secret) {
     morning = game.respond("wait")
     twin_morning = twin.respond("wait")
     if game.is_finished() or printed.post_in(morning) != printed.post_in(twin_morning) { return }
+    if printed.reports_in(morning, day + 1) != printed.reports_in(twin_morning, day + 1) { return }
     expect morning == twin_morning
   }
 }
@@ -532,14 +537,20 @@ test "nothing gives a secret away before the post does" (seed: Int, secret: Secr
   check_secret(seed, secret)
 }
 
+test "an enquiry gives no secret away, beyond the facts of its report" (seed: Int, secret: Secret) {
+  set_time_limit(120s)
+  check_secret(seed, secret, does_ask: true)
+}
+
 test "the notes are true and no secret leaks, in a hundred busy weeks" {
   set_time_limit(120s)
+  does_ask = each(false, true)
   for seed in 0..100 {
-    check_notes(seed, busy_week(seed))
+    check_notes(seed, busy_week(seed), does_ask)
     guest = Guest.all[seed % 5]
-    check_secret(seed, :visit(guest))
+    check_secret(seed, :visit(guest), does_ask)
     views: List<View?> = [none, :glimpse, :plain]
-    for view in views { check_secret(seed, :view(guest, seed % 6, view)) }
+    for view in views { check_secret(seed, :view(guest, seed % 6, view), does_ask) }
   }
 }
 

@@ -94,9 +94,11 @@ pub fn help() -> Text {
       blame bishop for trousers   put it on another guest
       amends for trousers         spend a guinea on putting it right
       undo, read, send, burn      take back a sentence, or deal with the letter
+      ask about duchess           send your man to learn what a guest knows
+      ask about trousers          or to learn who knows of an incident
       wait                        go on to the next morning's post
       story, guests, diary        what happened, who they are, and who meets whom
-      notes                       what their letters have told you
+      notes                       what their letters and your man have told you
       help, quit
     """
   "{commands}\n\nETIQUETTE\n\n{etiquette.map(rule => hanging("  * ", rule)).join("")}"
@@ -110,5 +112,6 @@ const etiquette: List<Text> = [
   "Being found out undoes all the good of your excuse and your admission, and adds to the offence besides.",
   "Blame gets repeated, believed or not, unless the thing was forgiven already. Blame of the reader is repeated even then. If blame reaches the scapegoat, you have lost them for good.",
   "The Duchess can forgive five incidents, but never six. The sixth that your letters bring up with her is the last straw, and nothing mends it. So there must be one that she never hears of.",
+  "Your man Mossop makes two trips a day, each with a letter or an enquiry. The week's first two enquiries are free, and each later one costs a guinea, in beer. He reports the next morning, so Saturday is too late to ask.",
   "By Sunday you need the Duchess, and two of the others. Each will overlook one slight rankle, and no more.",
 ]

@@ -30,3 +30,9 @@ test "the etiquette says what being found out costs" {
   page = help().words().list().join(" ")
   expect page.contains("Being found out undoes all the good of your excuse and your admission")
 }
+
+test "the help lists enquiries, and the etiquette gives their price" {
+  page = help().words().list().join(" ")
+  expect page.contains("ask about duchess") and page.contains("ask about trousers")
+  expect page.contains("first two enquiries are free, and each later one costs a guinea")
+}

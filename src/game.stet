@@ -44,7 +44,7 @@ pub fn Game.opening(self) -> Text {
     briefing.diary(@week),
     "{@heading()}\n{@agenda()}",
     paragraph(
-      "Try \"write colonel\", then \"admit trousers\", then \"send\". Type \"help\" first if you would like to know the etiquette."
+      "Try \"ask about the Duchess\", and your man Mossop will find out below stairs what she knows. For a letter, try \"write colonel\", then \"admit\" with an incident that you think he noticed, then \"send\". Type \"help\" first if you would like to know the etiquette."
     ),
   ]
 
@@ -189,7 +189,10 @@ fn Game.means(self) -> Text {
     return "That is all that he will carry today. Type \"wait\" for the morning.\n"
   }
 
-  "You have {@week.purse.with_noun("guinea", "guineas")}, and may send {left.with_noun("letter", "letters")} today.\n"
+  purse = @week.purse.with_noun("guinea", "guineas")
+  text = "You have {purse}, and your man has {left.with_noun("trip", "trips")} left today.\n"
+  if @week.is_too_late_to_ask() { return text }
+  "{text}The next enquiry {if @week.enquiry_cost() == 0 { "is free" } else { "costs a guinea" }}.\n"
 }
 
 fn mistake_text(mistake: Mistake) -> Text {

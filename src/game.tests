@@ -26,7 +26,7 @@ test "a letter is composed, corrected, sent and answered" {
   draft = game.type_in(["write colonel", "admit hat trifle", "amends hat", "undo", "read"])
   expect draft.contains("on my foot. I freely confess that I sat in your trifle.  Your wretched")
   expect game.type_in(["send"])
-    .contains("on Tuesday. You have 4 guineas, and may send 1 letter today.")
+    .contains("on Tuesday. You have 4 guineas, and your man has 1 trip left today.")
   morning = game.type_in(["wait"])
   expect morning.starts_with("=== TUESDAY")
     and morning.contains("about my trifle? First I've heard")
@@ -213,7 +213,16 @@ fn Game.make_enquiries(edit self, edit plain: Model, day: Day) {
     answer = @respond("ask about {printed.name_of(topic)}")
     expect answer.starts_with("Mossop takes") == is_taken
     expect answer.contains("a guinea for beer") == (is_taken and not is_free)
+    if is_taken { expect_means(answer, plain) }
   }
+}
+
+fn expect_means(page: Str, plain: Model) {
+  expect page.contains("You have {plain.purse()} guinea") == (plain.trips_left() > 0)
+  if plain.trips_left() == 0 { return }
+  expect page.contains("your man has {plain.trips_left()} trip")
+  price = if plain.is_asking_free() { "is free" } else { "costs a guinea" }
+  expect page.ends_with(if plain.day == 5 { "left today.\n" } else { "next enquiry {price}.\n" })
 }
 
 // A letter that was sent, and how the model says that its reader felt on finishing it.
@@ -299,6 +308,7 @@ fn check_transcript(take game: Game, recipe: [Letter], does_ask: Bool = false) -
     deliveries = plain.next_day()
     expect post.map(received => received.sender) == deliveries.map(delivery => delivery.sender)
     expect printed.reports_in(morning, day + 1) == plain.reports.filter(report => report.day > day)
+    if day < 5 { expect_means(morning, plain) }
     for index, received in post {
       sender = received.sender
       expect_news(received, deliveries[index], plain.people[Int(sender)].mood())
@@ -621,7 +631,7 @@ test "the Duchess misses one where she would have noticed all six, but not her o
 
 // The checksum has to be renewed if the wording of these pages is changed on purpose.
 test "evenings 0 to 199 print what they always have" {
-  expect crc.crc32(0, List.filled_by(200, silent_week).join("")) == 0xe371253b
+  expect crc.crc32(0, List.filled_by(200, silent_week).join("")) == 0xd13ffad0
 }
 
 fn Game.expect_asked(edit self, topics: [Text]) {
@@ -645,7 +655,9 @@ test "enquiries and amends come out of one purse" {
   expect game.type_in(["wait", "ask quill"]).contains("You have 1 guinea,")
   expect game.type_in(["write colonel", "amends trifle"]).starts_with("  \"")
   expect game.type_in(["amends harp"]).contains("haven't the guineas")
-  expect game.type_in(["send", "wait", "ask harp"]).contains("haven't the guineas")
+  expect game.type_in(["send", "wait"])
+    .contains("0 guineas, and your man has 2 trips left today. The next enquiry costs a guinea.")
+  expect game.respond("ask harp").contains("haven't the guineas")
   expect game.week.trips_left() == 2
 }
 
@@ -669,8 +681,8 @@ test "a refused enquiry isn't counted" {
   expect game.respond("ask about the butler").starts_with("\"butler\" is not in your")
   expect game.type_in(["write colonel", "admit trifle", "ask duchess"])
     .contains("still on the desk")
-  _ = game.respond("burn")
-  game.expect_asked(["duchess"])
+  expect game.type_in(["burn", "ask duchess"])
+    .contains("1 trip left today. The next enquiry is free.")
   expect game.respond("ask duchess").contains("asked that already")
   expect game.week.trips_left() == 1 and game.week.enquiry_cost() == 0
   for _ in 0..5 { _ = game.respond("wait") }
@@ -770,4 +782,13 @@ test "a fresh sheet has the latest from both kinds of report" {
     "Mossop reported on Thursday:",
     "  Knew: trifle",
   ]
+}
+
+test "Monday's advice is to ask, and shows how to write without saying what to admit" {
+  page = Game(7).opening().replace("\n", " ")
+  for line in ["ask about the Duchess", "write colonel", "admit", "send"] {
+    expect page.contains("\"{line}\"")
+  }
+
+  expect not page.contains("admit trousers")
 }

@@ -67,8 +67,10 @@ at what the guests think and what the post holds, so all that's typed or printed
 - Reading commands, with every name that they take. A word that's quoted as unknown is one that you
   typed, and no sequence of commands crashes the game.
 - The balance, over evenings 0 to 199. A simple but thoughtful player, who has only the printed text
-  to go on, wins 77 of them and meets every ending. Silence and excusing everything each win at
-  most 4. Confessing everything wins at most 20, in weeks with generated readers, days and amends.
+  to go on, wins 77 of them and meets every ending. That rises to 134 if they first spend Monday
+  asking about the Duchess and the Colonel, and then admit just what each knows, with amends for the
+  reader's own things. Silence and excusing everything each win at most 4. Confessing everything
+  wins at most 20, in weeks with generated readers, days and amends.
 
 No rule is left to a check at run time. An index, a sum or a `require` that the compiler can't prove
 safe keeps a guard, and it isn't proved that those never fail.
@@ -76,8 +78,8 @@ safe keeps a guard, and it isn't proved that those never fail.
 ## The search for a recipe
 A recipe is a week that sends the same letters on every evening, with any admissions, excuses, blame
 and amends. It names an incident by its position in the evening. The best that's been found wins 65
-of evenings 0 to 199, against the thoughtful player's 77. It's in test/recipes.stet, and the tests
-play it.
+of evenings 0 to 199, against 77 for the thoughtful player who never asks. It's in
+test/recipes.stet, and the tests play it.
 
 slow/search.stet found it by simulated annealing, starting from an earlier recipe that wins 63. Its
 runs on today's rules have tried 1.6 million weeks, counting repeats, and those that started from

@@ -1,6 +1,7 @@
 // A simple but thoughtful player, by whom the game's balance is measured. It types lines and reads
 // the answers, and is given nothing else, not even the evening's number. So it can't use anything
 // that the game hasn't printed.
+import ./enquiries { Report }
 import ./guests { Guest }
 import ./incidents { Incident }
 import ./letters { Excuse, Sentence }
@@ -11,40 +12,68 @@ data Player {
   purse: Int = 4,
   pleas: List<(Guest, Incident, Excuse)> = [],
   plain_views: List<(Guest, Incident)> = [],
+  asked: List<Guest> = [],
 }
 
-// `ask` types a line, and returns the answer. This returns what's printed on Sunday.
-pub fn play_week(ask: fn(Str) -> Text) -> Text {
+// `enter` types a line, and returns the answer. This returns what's printed on Sunday.
+pub fn play_week(does_ask: Bool, enter: fn(Str) -> Text) -> Text {
   var player = Player {}, morning = ""
   for day in 0..6 {
     player.day = day
-    diary = ask("diary")
+    diary = enter("diary")
     for guest in Guest.all {
-      sheet = ask("write {guest.name}").replace("\n", " ")
+      sheet = enter("write {guest.name}")
       if not sheet.starts_with("You take a fresh sheet.") { continue }
+      if does_ask and player.would_ask_first(guest) {
+        expect enter("ask {guest.name}").starts_with("Mossop takes his bowler,")
+        player.asked.push(guest)
+        continue
+      }
+
       letter = player.compose(guest, sheet, diary) else continue
-      for sentence in letter { expect ask(printed.line_for(sentence)).starts_with("  \"") }
-      expect ask("send").contains("Your man runs round with it.")
+      for sentence in letter { expect enter(printed.line_for(sentence)).starts_with("  \"") }
+      expect enter("send").contains("Your man runs round with it.")
       player.remember(guest, letter)
     }
 
-    morning = ask("wait")
+    morning = enter("wait")
     player.read_post(morning)
+    for report in printed.reports_in(morning, day + 1) { player.read_report(report) }
   }
 
   morning
 }
 
+// While enquiries are free, a first letter waits a day for a report.
+fn Player.would_ask_first(self, guest: Guest) -> Bool { @asked.size < 2 and not @asked.has(guest) }
+
 // `sheet` has a recollection of a guest who hasn't yet replied, and otherwise their grievances.
 fn Player.compose(self, guest: Guest, sheet: Str, diary: Str) -> List<Sentence>? {
-  (memory, some(conscience)) = sheet.cut_text("On your conscience:") else panic("no incidents")
+  text = sheet.replace("\n", " ")
+  (memory, some(conscience)) = text.cut_text("On your conscience:") else panic("no incidents")
   if printed.mood_in(memory, guest) is some(mood) {
     if mood == "warm" or mood == "civil" { return none }
-    letter = @follow_up(guest, memory, is_staying_in(guest, diary))
+    letter = @follow_up(guest, memory.cut_text("Mossop").0, is_staying_in(guest, diary))
     return if letter.is_empty() { none } else { letter }
   }
 
+  if @asked.has(guest) { return @informed_letter(guest, sheet) }
   first_guess(memory, Incident.all.filter(incident => conscience.contains(" {incident.name}")))
+}
+
+// Admits just what Mossop says is known, and pays for what was the reader's own.
+fn Player.informed_letter(self, guest: Guest, sheet: Str) -> List<Sentence> {
+  var letter = List<Sentence>(), purse = @purse
+  for incident, (_, knowledge) in printed.reported_in(sheet, guest) {
+    if knowledge == :unaware { continue }
+    letter.push(Sentence { incident, gesture: :admit })
+    if (incident.owner else :duchess) == guest and purse > 0 {
+      letter.push(Sentence { incident, gesture: :amends })
+      purse -= 1
+    }
+  }
+
+  letter
 }
 
 // Admits what the recollection makes likely.
@@ -125,5 +154,11 @@ fn Player.read_post(edit self, morning: Str) {
         }
       }
     }
+  }
+}
+
+fn Player.read_report(edit self, report: Report) {
+  for finding in report.findings {
+    if finding.knowledge == :plain_view { @plain_views.push((finding.guest, finding.incident)) }
   }
 }

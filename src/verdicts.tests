@@ -6,7 +6,7 @@ import ./player
 import ./printed
 import /test/recipes { Letter, Slot, evening_count, wins }
 
-type Strategy = silence | confess_all | excuse_all | thoughtful
+type Strategy = silence | confess_all | excuse_all | thoughtful | inquisitive
 
 // Sends each guest the same letter, as soon as the post will take it.
 fn circulate(take week: Week, letter: [Sentence]) -> Ending {
@@ -34,9 +34,9 @@ fn play(seed: Int, strategy: Strategy) -> Ending {
         Sentence { incident: chain[index], gesture: :excuse(Excuse.all[index % Excuse.all.size]) }
       }),
     )
-    :thoughtful => {
+    :thoughtful | :inquisitive => {
       var game = Game(seed)
-      printed.ending_in(player.play_week(line => game.respond(line)))
+      printed.ending_in(player.play_week(strategy == :inquisitive, line => game.respond(line)))
     }
   }
 }
@@ -57,6 +57,10 @@ test "a thoughtful player wins often, and meets every ending" {
   ends = endings(:thoughtful)
   expect 70 <= ends.count(end => end is :triumph | :invited) <= 150
   expect Ending.all.all(end => ends.has(end))
+}
+
+test "a thoughtful player who also asks wins more often" {
+  expect 100 <= Strategy.inquisitive.wins() <= 150
 }
 
 const monday = 0
@@ -142,4 +146,5 @@ test "the best recipes that a search has found win less often than thought" {
 
 test "the figures in README.md are up to date" {
   expect Strategy.thoughtful.wins() == 77 and wins(recipes.best_known) == 65
+  expect Strategy.inquisitive.wins() == 134
 }

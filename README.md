@@ -25,9 +25,10 @@ Type one command on each line. `help` lists them all, with the etiquette. With `
     notes
 
 ## What's proved
-These hold for any evening and any letters, unless the program panics. The claims are in
+These hold for any evening, letters and enquiries, unless the program panics. The claims are in
 src/evening.stet, src/weeks.stet, src/minds.stet, src/opinions.stet and src/verdicts.stet. They stop
-at what the guests think and what the post holds, so all that's typed or printed is only tested.
+at what the guests think and what the post and the reports hold, so all that's typed or printed is
+only tested.
 - The Duchess starts the week not knowing of at least one of the evening's incidents. Which one she
   misses is only tested.
 - A guest resents an incident only if they witnessed it, were told by a guest who already knew and
@@ -51,8 +52,14 @@ at what the guests think and what the post holds, so all that's typed or printed
   tested.
 - A posted letter gets one reply, which holds a remark for each of its sentences, is handed over
   unchanged, and isn't outstanding at the verdict. The day on which it comes is only tested.
-- The purse never goes below zero, and falls by just the amends that were sent. The post takes every
-  letter that keeps to the rules, and one that it refuses changes nothing.
+- Each enquiry gets one report, the next morning, in the order asked. It covers all of the evening's
+  incidents or all five guests, and is right about who had a plain view and who knows that morning.
+- Making an enquiry changes no guest's mind, and no letter of yours or theirs. That the rest of the
+  week then brings the same post and verdict is only tested.
+- The purse never goes below zero, and falls by just the amends that were sent, and a guinea for
+  each enquiry after the second. Mossop never makes more than two trips in a day.
+- He takes every letter and enquiry that keeps to the rules, and no other, and one that he refuses
+  changes nothing. The rule that your desk must be clear first is only tested.
 
 ## What's only tested
 - How much each sentence helps or hurts, which incidents guests pass on, when the post comes, and

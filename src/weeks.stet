@@ -1,6 +1,6 @@
 // The week of letters: what may be posted or asked, when guests meet, and when the answers arrive.
 import ./calendar { Day, Diary, Meeting, verdict_day }
-import ./enquiries { Enquiry, Report, Topic }
+import ./enquiries { Enquiry, Finding, Report, Topic }
 import ./evening { Evening }
 import ./guests { Guest, guest_count }
 import ./incidents { Incident }
@@ -49,6 +49,13 @@ pub type Week {
 
   // A guest resents only what they witnessed, were told or read.
   claim every guest: Guest, incident: Incident { has_grounds(self, guest, incident) }
+
+  // Nobody forgets what they witnessed.
+  claim every guest: Guest, incident: Incident {
+    if @evening.view(guest, incident) is some(view) {
+      @opinion(guest, incident).source == :witnessed(view)
+    }
+  }
 
   // Nobody hears that the player blamed someone, unless a letter did.
   claim every guest: Guest {
@@ -113,6 +120,16 @@ pub type Week {
   // Every guinea is accounted for.
   claim 0 <= @purse == 4 - @posted.sum(sent => amends_in(sent.letter)) - max(@asked.size - 2, 0)
 
+  // The player's man never makes more than two trips in a day.
+  claim every day: Day { trips_on(self, day) <= 2 }
+
+  // Nothing is asked so late that its report would come with the verdict, or after it.
+  claim every enquiry in @asked { enquiry.day <= @day and enquiry.day < 5 }
+
+spec fn trips_on(week: Week, day: Day) -> Int {
+  week.posted.count(sent => sent.day == day) + week.asked.count(enquiry => enquiry.day == day)
+}
+
 spec fn amends_in(letter: [Sentence]) -> Int {
   letter.count(sentence => sentence.gesture is :amends)
 }
@@ -176,6 +193,25 @@ spec fn has_met_a_doubter(
   }
 }
 
+// Whether a report covers the whole of its topic, and is right about each part.
+spec fn is_true_report(week: Week, report: Report) -> Bool {
+  chain = week.evening.chain
+  findings = report.findings
+  match report.topic {
+    :guest(guest) => findings.size == chain.size
+      and every at in 0..chain.size { is_true_finding(week, findings[at], guest, chain[at]) }
+    :incident(incident) => findings.size == 5
+      and every guest: Guest { is_true_finding(week, findings[Int(guest)], guest, incident) }
+  }
+}
+
+spec fn is_true_finding(week: Week, finding: Finding, guest: Guest, incident: Incident) -> Bool {
+  finding.guest == guest
+    and finding.incident == incident
+    and (finding.knowledge == :plain_view) == (week.evening.view(guest, incident) is some(:plain))
+    and (finding.knowledge == :unaware) == (week.opinion(guest, incident).source is none)
+}
+
 // How many days a guest takes to answer.
 pub table delay(guest: Guest) -> Int {
   :colonel or :quill => 1
@@ -233,7 +269,7 @@ pub fn Week.refusal(self, reader: Guest, letter: [Sentence]) -> Refusal? {
   // The post takes every letter that keeps to the rules, and no other.
   claim (result is none)
     == (@day < 6
-      and @posted.count(sent => sent.day == @day) + @asked.count(enquiry => enquiry.day == @day) < 2
+      and trips_on(self, @day) < 2
       and @desks[Int(reader)].reply is none
       and amends_in(letter) <= @purse
       and every sentence in letter { @evening.chain.has(sentence.incident) })
@@ -265,6 +301,9 @@ pub fn Week.post(edit self, reader: Guest, letter: [Sentence]) {
     if (old self).is_awaiting(guest) { identical(@desks[Int(guest)], (old @desks)[Int(guest)]) }
   }
 
+  // Nor is any enquiry.
+  claim @asked == old @asked and @day == old @day
+
   // Nobody else answers the letter, or is moved by it.
   claim every guest: Guest {
     guest == reader
@@ -284,6 +323,20 @@ pub fn Week.post(edit self, reader: Guest, letter: [Sentence]) {
 
 // Sends the player's man below stairs. He reports the next morning.
 pub fn Week.ask(edit self, topic: Topic) {
+  // He takes every enquiry that keeps to the rules, and no other.
+  claim succeeds
+    == (@day < 5
+      and trips_on(old self, @day) < 2
+      and not (old @asked).has(Enquiry { topic, day: @day })
+      and ((old @asked).size < 2 or old @purse >= 1)
+      and (if topic is :incident(incident) { @evening.chain.has(incident) }))
+
+  claim if fails { identical(self, old self) }
+  claim if succeeds { @asked == old @asked + [Enquiry { topic, day: @day }] }
+
+  // Asking moves no guest, and touches no letter.
+  claim identical(self, Week { ..old self, purse: @purse, asked: @asked })
+
   enquiry = Enquiry { topic, day: @day }
   if @is_too_late_to_ask() { fail Refusal.too_late_to_ask }
   if @trips_left() <= 0 { fail Refusal.no_more_today }
@@ -298,6 +351,8 @@ pub fn Week.ask(edit self, topic: Topic) {
 }
 
 fn Week.report(self, topic: Topic) -> Report {
+  claim result.topic == topic and result.day == @day and is_true_report(self, result)
+
   findings = match topic {
     :guest(guest) => @evening.chain.map(incident => enquiries.finding(@mind(guest), incident))
     :incident(incident) => Guest.all.map(guest => enquiries.finding(@mind(guest), incident))
@@ -353,6 +408,13 @@ pub fn Week.next_day(edit self) -> Morning {
 
   claim every guest: Guest { (old self).is_awaiting(guest) or not @is_awaiting(guest) }
 
+  // Each of the day's enquiries gets one true report, in the order that they were made.
+  spec made = (old @asked).filter(enquiry => enquiry.day == old @day)
+  claim @day == old @day + 1 and @asked == old @asked and result.reports.size == made.size
+  claim every at, report in result.reports {
+    report.topic == made[at].topic and report.day == @day and is_true_report(self, report)
+  }
+
   pending = @asked.filter(enquiry => enquiry.day == @day)
   @spend_afternoon()
   var post = List<Mail>()
@@ -380,6 +442,24 @@ pub fn Week.next_day(edit self) -> Morning {
 // first.
 fn Week.spend_afternoon(edit self) {
   require not @is_over()
+
+  claim @day == old @day + 1
+
+  // A guest learns nothing but what another already knew.
+  claim every guest: Guest, incident: Incident {
+    source = @opinion(guest, incident).source
+    source == (old self).opinion(guest, incident).source
+      or (source is some(:told(teller)) and (old self).opinion(teller, incident).is_known())
+  }
+
+  // Each hears all the blame that the other has kept.
+  claim every guest: Guest, other: Guest {
+    if is_between(@diary[old @day], guest, other) {
+      every accusation in (old @minds)[Int(other)].accusations {
+        @minds[Int(guest)].accusations.has(accusation)
+      }
+    }
+  }
 
   // Nobody who comes to the meeting can give a watertight story away.
   prove every guest: Guest, incident: Incident, excuse: Excuse {

@@ -33,3 +33,13 @@ wait $!
   echo send
 } | "$PROGRAM" > out
 expect_text 'Your man runs round with it'
+
+# An enquiry of 9 MB, and then 100,000 that are refused.
+{
+  printf 'ask'
+  yes ' trousers' | head -n 1000000 | tr -d '\n'
+  echo
+  yes 'ask trousers' | head -n 100000
+  echo wait
+} | "$PROGRAM" > out
+[ "$(grep -c '^Mossop, on the trousers:' out)" -eq 1 ] || { echo 'expected one report'; exit 1; }

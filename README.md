@@ -7,6 +7,10 @@ To be invited again, you need the Duchess and two of the others by Sunday. She c
 incidents, but never all six. She always misses at least one at the reception, though that's no
 promise that every evening can be won.
 
+Your man Mossop makes two trips a day. In place of carrying a letter, he can ask below stairs what
+one guest knows, or who knows of one incident, and report the next morning. The week's first two
+enquiries are free, and each later one costs one of the four guineas that you have for amends.
+
 ## Playing
 
     stet build
@@ -15,6 +19,7 @@ promise that every evening can be won.
 
 Type one command on each line. `help` lists them all, with the etiquette. With `--seed 7`, try:
 
+    ask about the Duchess
     write colonel
     admit the trifle and the shawl
     plead a wasp for the shawl
@@ -66,10 +71,11 @@ only tested.
   the ways to lose. Over a thousand whole weeks are compared, at every step, with a plain model of
   NOTES.md in src/model.tests.
 - What "wait" prints, in drawn weeks that are typed into the game. Each reply names and answers
-  every admission, and the gossip, the moods and the verdict agree with the model.
-- The notes show each guest as their last letter left them. Two games that differ by one sighting,
-  or by whom Miss Quill visits, print the same until their post differs. But whom she visits can
-  be worked out from the rest of the diary.
+  every admission, and the gossip, the moods, the reports and the verdict agree with the model.
+- The notes and a fresh sheet show each guest as their last letter and Mossop's reports left them.
+  Two games that differ by one sighting, or by whom Miss Quill visits, print the same until their
+  post or the facts of a report differ. But whom she visits can be worked out from the rest of the
+  diary.
 - What you remember of the evening is true, on all 100,000 evenings that a new game draws from.
 - Reading commands, with every name that they take. A word that's quoted as unknown is one that you
   typed, and no sequence of commands crashes the game.

@@ -63,9 +63,9 @@
 - A reply takes 1 to 3 days, but comes by Sunday. Gossip that's heard meanwhile becomes a
   postscript. Later gossip comes as a note. A guest who has had no letter writes only about being
   blamed. The notes then show that guest as lost, but not what they know.
-- `ask` takes exactly one guest or one incident, by any name that works in a letter. An unknown word,
-  or an incident that never happened, is refused as in a letter. Anything else gets the correct
-  form, even a second verb.
+- `ask` takes exactly one guest or one incident, by any name that works in a letter. An unknown
+  word, or an incident that never happened, is refused as in a letter. Anything else gets the
+  correct form, even a second verb.
 - The week's first two enquiries are free, and each later one costs a guinea. One is refused on
   Saturday, if it was already made that day, or while a letter with sentences is on the desk. One
   that's accepted puts a blank sheet away. Waiting for a reply doesn't stop you asking.

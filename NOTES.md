@@ -1,5 +1,13 @@
 # Notes
 
+## Open question
+Should I be warned when the Duchess knows of all six, but nothing has shown me that she does? The
+ticket for the warning asks for it whenever she knows, but that would break rule 13, which it
+doesn't name. So the warning waits until I've been shown each of the six. On evening 2 she knows by
+Tuesday. If I asked about her on Monday I'm warned then, and if I only wait I never am. To warn
+regardless, rule 13 would need an exception, and a morning without the warning would then tell me
+that she still misses one.
+
 ## Rules that must always hold
 1. A guest resents only what they witnessed, were told by a guest who knew, or read in my letters.
 2. An incident that a guest has fully forgiven stays forgiven, unless the excuse that I gave that
@@ -24,6 +32,11 @@
     or without enquiries.
 13. Until Sunday, I'm shown nothing of what a guest knows, beyond what I remember, what the post has
     brought and what my man has reported.
+14. The warning that the Duchess knows of all six never cries wolf. Whenever I see it she does, and
+    that week never ends in an invitation.
+15. Once given, that warning is never withdrawn. Every later morning before Sunday has it, and so do
+    the notes and her sheet.
+16. The warning changes no letter, report or verdict.
 
 ## Other rules
 - Resentment is counted in points. An incident costs 2, or 4 with the guest who owned the thing. The
@@ -77,6 +90,14 @@
   and every report is listed below with the day on which it came.
 - A fresh sheet gives Mossop's latest word on its reader for each incident, from either kind of
   report, with its day. Once the reader has replied, it gives only the plain views.
+- You're warned that the Duchess knows of all six as soon as you've been shown that she knows of
+  each, forgiven or not. You've been shown one if you remember her noticing it, you sent her a
+  letter that mentions it, a letter of hers names it, or Mossop reports that she knows of it. So you
+  have if another guest writes that she told them of it, gave away your excuse for it or passed on
+  your blame for it. What you might work out from the diary doesn't count.
+- The warning has a line of its own: before "This afternoon" from Tuesday to Saturday, between the
+  moods and the reports in the notes, and before "On your conscience" on a sheet to her. If a letter
+  of yours completes the six, the notes have it at once, even on Monday.
 - Your guineas are always given with the trips left and, from Monday to Friday, the price of the
   next enquiry. After the day's last trip you're only told to wait.
 - A command may give an incident's owner, as in "Aunt Lavinia's pug". Any other possessive is

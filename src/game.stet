@@ -106,8 +106,10 @@ fn Game.begin(edit self, reader: Guest) -> Text {
   recollection = briefing.recollection(@week.evening.recollections[Int(reader)])
   memory = @notebook.reminder(reader, recollection)
   incidents = @week.evening.chain.map(incident => incident.name).join(", ")
+  warning = if reader == :duchess { @notebook.warning() } else { none }
   paragraph("You take a fresh sheet. {memory}")
     + @notebook.reported_of(reader)
+    + (warning else "")
     + paragraph("On your conscience: {incidents}.")
 }
 
@@ -164,6 +166,7 @@ fn Game.wait(edit self) -> Text {
     @notebook.record_report(report)
   }
 
+  if not @week.is_over() and @notebook.warning() is some(warning) { pages.push(warning) }
   pages.push(if @week.is_over() { epilogue.page(@week) } else { @agenda() })
   pages.join("\n")
 }

@@ -792,3 +792,112 @@ test "Monday's advice is to ask, and shows how to write without saying what to a
 
   expect not page.contains("admit trousers")
 }
+
+const warning_line = "The Duchess knows of all six. Her invitation is past praying for."
+
+// A page that warns has to do so once, on a line of its own.
+fn warns(page: Str) -> Bool {
+  count = page.lines().count(line => line == warning_line)
+  expect count <= 1 and page.count("past praying") == count
+  count == 1
+}
+
+// Waits out the week, and returns the days whose mornings had the warning.
+fn Game.mornings_warned(edit self) -> Text {
+  var days = List<Text>()
+  while not @is_finished() {
+    if warns(@respond("wait")) { days.push(day_name(@week.day)) }
+  }
+
+  days.join(" ")
+}
+
+test "the warning follows a report that the Duchess knows of all six, and comes until Saturday" {
+  var game = Game(2)
+  game.expect_asked(["duchess"])
+  expect not warns(game.respond("notes"))
+  tuesday = game.respond("wait")
+  [report] = printed.reports_in(tuesday, 1) else panic("one report was due")
+  expect report.findings.count(finding => finding.knowledge != :unaware) == 6
+  expect warns(tuesday) and tuesday.contains("---\n\n{warning_line}\n\nThis afternoon")
+  expect game.mornings_warned() == "Wednesday Thursday Friday Saturday"
+}
+
+test "the notes and her sheet have the warning, and the week goes on" {
+  var game = Game(2)
+  _ = game.type_in(["ask duchess", "wait"])
+  notes = game.respond("notes")
+  expect warns(notes) and notes.contains("been forgiven.\n\n{warning_line}\n\nWHAT MOSSOP")
+  sheet = game.respond("write duchess")
+  expect warns(sheet) and sheet.contains("{warning_line}\nOn your conscience")
+  expect not warns(game.respond("write colonel"))
+  expect game.respond("admit trousers").starts_with("  \"")
+  expect game.respond("send").contains("Your man runs round with it.")
+  game.expect_asked(["bishop"])
+  wednesday = game.respond("wait")
+  expect comes_before(wednesday, "From the Colonel:", "Mossop, on the Bishop:")
+  expect warns(wednesday) and comes_before(wednesday, "Mossop, on the Bishop:", warning_line)
+  expect game.type_in(["write duchess", "admit hat", "send"]).contains("Your man runs round")
+}
+
+test "the warning follows a postscript that reaches the sixth, though three are forgiven" {
+  var game = Game(4)
+  _ = game.type_in(["write duchess", "admit trousers bust punch", "amends trousers bust", "send"])
+  for _ in 0..2 { expect not warns(game.respond("wait")) }
+  thursday = game.respond("wait")
+  [reply] = printed.post_in(thursday) else panic("one reply was due")
+  expect reply.paragraphs.count(text => says(text, :duchess, :forgiven)) == 3
+  postscript = reply.paragraphs.first_where(text => text.starts_with("P.S.")) else panic("no P.S.")
+  for incident in [Incident.shawl, :hat, :sonnets] { expect names(postscript, incident) }
+  expect warns(thursday) and comes_before(thursday, "P.S.", warning_line)
+  notes = game.respond("notes")
+  expect warns(notes) and notes.ends_with("The Duchess was furious.\n\n{warning_line}\n")
+}
+
+test "what the Duchess read of counts toward the six" {
+  var game = Game(7)
+  _ = game.type_in(["ask duchess", "write duchess", "admit trifle shawl orchid harp", "send"])
+  tuesday = game.respond("wait")
+  expect game.column(:duchess) == "plain plain knows knows knows knows"
+  expect warns(tuesday) and comes_before(tuesday, "Mossop, on the Duchess:", warning_line)
+}
+
+test "five aren't enough for the warning" {
+  var game = Game(7)
+  _ = game.type_in(["ask duchess", "write duchess", "admit trifle shawl harp", "send"])
+  for line in ["wait", "wait", "wait", "notes"] { expect not warns(game.respond(line)) }
+  sheet = game.respond("write duchess")
+  expect sheet.starts_with("You take a fresh sheet") and not warns(sheet)
+  expect game.mornings_warned() == "" and game.duchess_knows() == 5
+}
+
+// How many incidents she really knows of.
+fn Game.duchess_knows(self) -> Int {
+  Incident.all.count(incident => @week.opinion(:duchess, incident).is_known())
+}
+
+test "there's no warning for another guest who knows of all six" {
+  var game = Game(7)
+  _ = game.type_in(["write colonel", "admit trousers train trifle shawl orchid harp", "send"])
+  tuesday = game.respond("wait")
+  expect tuesday.contains("From the Colonel:") and not warns(tuesday)
+  expect game.mornings_warned() == ""
+}
+
+test "there's no warning for losing the Duchess by blame" {
+  var game = Game(7)
+  _ = game.type_in(["write duchess", "blame duchess for trousers", "send"])
+  for _ in 0..3 { expect not warns(game.respond("wait")) }
+  notes = game.respond("notes")
+  expect notes.contains("The Duchess was lost to you for good.") and not warns(notes)
+  expect game.mornings_warned() == ""
+}
+
+test "the warning doesn't give away gossip that the player hasn't heard of" {
+  var game = Game(2)
+  for line in ["wait", "notes", "write duchess"] { expect not warns(game.respond(line)) }
+  expect game.duchess_knows() == 6
+  expect not warns(game.respond("wait"))
+  game.expect_asked(["duchess"])
+  expect game.mornings_warned() == "Thursday Friday Saturday"
+}

@@ -373,6 +373,12 @@ fn weigh_blame(edit opinion: Opinion, is_enemy: Bool, is_stale: Bool) -> Recepti
 // What a guest takes away from a conversation.
 pub type News = learned(Incident) | exposed(Incident, Disproof) | slandered(Incident)
 
+pub fn News.incident(self) -> Incident {
+  match self {
+    :learned(incident) | :exposed(incident, _) | :slandered(incident) => incident
+  }
+}
+
 // How the other guest gave an excuse away.
 pub type Disproof = eyewitness | other_excuse(Excuse) | warning
 

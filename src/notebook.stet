@@ -16,10 +16,14 @@ const key = "Each ! is a measure of resentment. A sentence that works removes tw
 
 const reports_key = "By Mossop's account, \"plain\" is a plain view, and \"knows\" is something glimpsed, heard of or read. Either may have been forgiven."
 
+const all_six_warning = "The Duchess knows of all six. Her invitation is past praying for.\n"
+
 pub type Notebook {
   last_heard: Map<Guest, Mind> = Map(),
   replied: Set<Guest> = Set(),
   pub readonly reports: List<Report> = [],
+  // What the player has been shown that the Duchess knows of. She may know of more.
+  pub readonly known_to_duchess: Set<Incident> = Set(),
 }
 
 pub fn Notebook.new() -> Notebook { Notebook {} }
@@ -30,16 +34,38 @@ pub fn Notebook.record(edit self, mail: Mail) {
   guest = mail.mind.guest
   @last_heard[guest] = mail.mind
   if mail.reply is not none { @replied.add(guest) }
+  @known_to_duchess.extend(Incident.all.filter(incident => shows_duchess_knows(mail, incident)))
 }
 
-pub fn Notebook.record_report(edit self, report: Report) { @reports.push(report) }
+// Her reply names all that she knows, unless an earlier one did.
+fn shows_duchess_knows(mail: Mail, incident: Incident) -> Bool {
+  if mail.mind.guest != :duchess { return false }
+  mail.postscripts.any(postscript => postscript.news.incident() == incident)
+    or (mail.reply is not none and mail.mind.opinion(incident).is_known())
+}
+
+pub fn Notebook.record_report(edit self, report: Report) {
+  @reports.push(report)
+  for finding in report.findings {
+    if finding.guest == :duchess and finding.knowledge != :unaware {
+      @known_to_duchess.add(finding.incident)
+    }
+  }
+}
+
+// It goes by what the player has been shown, since what she really knows is a secret until Sunday.
+pub fn Notebook.warning(self) -> Text? {
+  shown = Incident.all.count(incident => @known_to_duchess.has(incident))
+  if shown >= 6 { all_six_warning } else { none }
+}
 
 pub fn Notebook.page(self, chain: [Incident]) -> Text {
   grid = epilogue.incident_grid(chain, (guest, incident) => @cell(guest, incident))
   moods = @last_heard.map((_, mind) => mood_text(mind)).join(" ")
   full_key = if @reports.is_empty() { key } else { "{key} {reports_key}" }
   footnotes = paragraph("{full_key}\n\n{moods}".trim_end())
-  "YOUR NOTES, FROM THEIR LAST LETTERS\n\n{grid}\n{footnotes}{@report_list()}"
+  warning = @warning().map(line => "\n{line}") else ""
+  "YOUR NOTES, FROM THEIR LAST LETTERS\n\n{grid}\n{footnotes}{warning}{@report_list()}"
 }
 
 // Guests never forget, so a report from before their last letter can't disagree with a - in it.

@@ -29,7 +29,12 @@ type Hitch = no_draft | unfinished(Guest) | nothing_to_undo | said_already
 
 const ruled_line = "-".repeat(prose.page_width)
 
-pub fn Game.new(seed: Int) -> Game { Game { seed, week: Week.of_seed(seed) } }
+pub fn Game.new(seed: Int) -> Game {
+  week = Week.of_seed(seed)
+  var notebook = Notebook()
+  notebook.record_recollection(week.evening.recollections[Int(Guest.duchess)])
+  Game { seed, week, notebook }
+}
 
 pub fn Game.is_finished(self) -> Bool { @has_quit or @week.is_over() }
 
@@ -134,6 +139,7 @@ fn Game.undo(edit self) -> Text {
 fn Game.send(edit self) -> Text {
   draft = @draft else fail Hitch.no_draft
   @week.post(draft.reader, draft.sentences)
+  @notebook.record_sent(draft.reader, draft.sentences)
   letter = letters.letter_text(draft.sentences, draft.reader)
   expected = day_name(@week.reply_day(draft.reader))
   @draft = none

@@ -514,7 +514,7 @@ fn twin_of(week: Week, secret: Secret) -> Week {
 // Types the same week into two games that differ by a secret. Until a morning's post or reports
 // tell them apart, nothing else may.
 fn check_secret(seed: Int, secret: Secret, does_ask: Bool = false) {
-  var game = Game(seed), twin = Game { seed, week: twin_of(game.week, secret) }
+  var game = Game(seed), twin = Game { ..game, week: twin_of(game.week, secret) }
   expect game.opening() == twin.opening()
   recipe = busy_week(seed)
   for day in 0..6 {
@@ -900,4 +900,57 @@ test "the warning doesn't give away gossip that the player hasn't heard of" {
   expect not warns(game.respond("wait"))
   game.expect_asked(["duchess"])
   expect game.mornings_warned() == "Thursday Friday Saturday"
+}
+
+test "a letter that brings up all six with the Duchess is warned of as soon as it's sent" {
+  var game = Game(7)
+  _ = game.type_in(["write duchess", "admit trousers train trifle shawl orchid", "plead wasp harp"])
+  expect not warns(game.respond("notes")) and not warns(game.respond("send"))
+  expect warns(game.respond("notes"))
+  expect game.mornings_warned() == "Tuesday Wednesday Thursday Friday Saturday"
+}
+
+test "what the player remembers the Duchess noticing counts, but not what she missed" {
+  var noticed = Set<Bool>()
+  for seed in 0..20 {
+    var game = Game(seed)
+    memory = copy game.week.evening.recollections[0]
+    rest = game.week.evening.chain.filter(incident => incident != memory.incident)
+    _ = game.type_in(["write duchess"] + rest.map(incident => "admit {incident.name}") + ["send"])
+    expect warns(game.respond("notes")) == memory.did_notice
+    noticed.add(memory.did_notice)
+  }
+
+  expect noticed.size == 2
+}
+
+// She saw the harp, and meets the Colonel daily. On Tuesday, she's sent the other five.
+fn game_with_harp_unshown() -> Game {
+  var game = Game { seed: 0, week: week_where([(:duchess, :harp, :plain)], :duchess, :colonel) }
+  _ = game.type_in(["wait", "write duchess", "admit trousers bust trifle pug hat", "send"])
+  game
+}
+
+test "another guest's reply counts if it says that the Duchess told them of the sixth" {
+  var game = game_with_harp_unshown(), twin = copy game
+  _ = game.type_in(["write colonel", "admit harp", "send"])
+  wednesday = game.respond("wait")
+  expect wednesday.contains("a report on the harp from the Duchess") and warns(wednesday)
+
+  // He complains that the harp was left out, and doesn't say who told him. Her reply is on Friday.
+  _ = twin.type_in(["write colonel", "send"])
+  expect twin.mornings_warned() == "Friday Saturday"
+}
+
+test "another guest's postscript counts if it has the sixth from the Duchess" {
+  var game = Game { seed: 0, week: week_where([(:duchess, :harp, :plain)], :duchess, :colonel) }
+  _ = game.type_in(["write duchess", "admit trousers bust trifle pug hat", "send"])
+  _ = game.type_in(["write colonel", each("admit hat", "plead wasp harp"), "send"])
+  expect not warns(game.respond("notes")) and warns(game.respond("wait"))
+}
+
+test "a report on the sixth incident counts" {
+  var game = game_with_harp_unshown()
+  game.expect_asked(["harp"])
+  expect game.mornings_warned() == "Wednesday Thursday Friday Saturday"
 }

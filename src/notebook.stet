@@ -1,10 +1,12 @@
-// What the player has gathered from the post and from Mossop. It's given nothing else, so it can't
-// leak a secret.
+// What the player remembers, and has gathered from the post and from Mossop. It's given nothing
+// else, so it can't leak a secret.
 import ./calendar { Day, day_name }
 import ./enquiries { Finding, Knowledge, Report }
 import ./epilogue
+import ./evening { Recollection }
 import ./guests { Guest }
 import ./incidents { Incident }
+import ./letters { Sentence }
 import ./minds { Mind }
 import ./opinions { Opinion }
 import ./prose { hanging, paragraph }
@@ -28,6 +30,17 @@ pub type Notebook {
 
 pub fn Notebook.new() -> Notebook { Notebook {} }
 
+pub fn Notebook.record_recollection(edit self, memory: Recollection) {
+  if memory.guest == :duchess and memory.did_notice { @known_to_duchess.add(memory.incident) }
+}
+
+// A letter is read as soon as it's sent.
+pub fn Notebook.record_sent(edit self, reader: Guest, letter: [Sentence]) {
+  if reader == :duchess {
+    @known_to_duchess.extend(letter.map(sentence => sentence.incident))
+  }
+}
+
 // A guest's first reply shows all that they know, and later post shows each change. A note from
 // someone who has never replied shows only their mood.
 pub fn Notebook.record(edit self, mail: Mail) {
@@ -37,11 +50,20 @@ pub fn Notebook.record(edit self, mail: Mail) {
   @known_to_duchess.extend(Incident.all.filter(incident => shows_duchess_knows(mail, incident)))
 }
 
-// Her reply names all that she knows, unless an earlier one did.
+// Gossip is known to both who shared it. Her own reply names all that she knows, unless an earlier
+// one did. Anyone else's says who told them of an incident, but only of one that it answers.
 fn shows_duchess_knows(mail: Mail, incident: Incident) -> Bool {
-  if mail.mind.guest != :duchess { return false }
-  mail.postscripts.any(postscript => postscript.news.incident() == incident)
-    or (mail.reply is not none and mail.mind.opinion(incident).is_known())
+  is_hers = mail.mind.guest == :duchess
+  is_her_gossip = mail.postscripts.any(postscript => {
+    postscript.news.incident() == incident and (is_hers or postscript.informant == :duchess)
+  })
+
+  if is_her_gossip { return true }
+  reply = mail.reply else return false
+  opinion = mail.mind.opinion(incident)
+  if is_hers { return opinion.is_known() }
+  opinion.source == :told(:duchess)
+    and reply.reaction.remarks.any(remark => remark.sentence.incident == incident)
 }
 
 pub fn Notebook.record_report(edit self, report: Report) {

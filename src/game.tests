@@ -954,3 +954,65 @@ test "a report on the sixth incident counts" {
   game.expect_asked(["harp"])
   expect game.mornings_warned() == "Wednesday Thursday Friday Saturday"
 }
+
+// Types a week, and keeps by hand what its pages and letters have shown that the Duchess knows of.
+// The warning has to come just when that's all six. Returns whether it did.
+fn check_warnings(seed: Int, recipe: [Letter], does_ask: Bool) -> Bool {
+  var game = Game(seed), plain = Model(game.week.evening, game.week.diary)
+  chain = copy plain.evening.chain
+  opening = game.opening().words().list().join(" ")
+  var shown = Set.of(chain.filter(incident => opening.contains("lorgnette at the {incident.name}")))
+  for day in 0..6 {
+    if does_ask { game.make_enquiries(edit plain, day) }
+    game.expect_warnings(shown, plain)
+    for letter in recipe.filter(each_one => each_one.day == day) {
+      taken = game.send_letter(letter) else continue
+      _ = plain.post(letter.reader, taken)
+      if letter.reader == :duchess { shown.extend(taken.map(sentence => sentence.incident)) }
+      game.expect_warnings(shown, plain)
+    }
+
+    morning = game.respond("wait")
+    _ = plain.next_day()
+    if day < 5 {
+      shown.extend(
+        chain.filter(incident => printed.tells_duchess_knows(morning, day + 1, incident))
+      )
+      expect warns(morning) == (shown.size == 6)
+    } else {
+      expect not warns(morning)
+      expect shown.size < 6 or printed.ending_in(morning) is not :triumph | :invited
+    }
+  }
+
+  shown.size == 6
+}
+
+fn Game.expect_warnings(edit self, shown: Set<Incident>, plain: Model) {
+  expect @notebook.known_to_duchess == shown
+  for incident in shown { expect plain.people[0].feelings[incident].source is not none }
+  expect warns(@respond("notes")) == (shown.size == 6)
+  for guest in Guest.all {
+    sheet = @respond("write {guest.name}")
+    is_hers = guest == :duchess and sheet.starts_with("You take a fresh sheet")
+    expect warns(sheet) == (is_hers and shown.size == 6)
+    _ = @respond("burn")
+  }
+}
+
+test "the warning comes just when the player has been shown all six" (
+  seed: Int,
+  recipe: List<Letter>,
+  does_ask: Bool,
+) {
+  set_time_limit(120s)
+  _ = check_warnings(seed, recipe, does_ask)
+  _ = check_warnings(seed, busy_week(seed), does_ask)
+}
+
+test "the warning is true and is never withdrawn, in three hundred busy weeks" {
+  set_time_limit(120s)
+  does_ask = each(false, true)
+  warned = List.filled_by(300, seed => check_warnings(seed, busy_week(seed), does_ask))
+  expect warned.has(true) and warned.has(false)
+}

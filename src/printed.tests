@@ -100,6 +100,29 @@ pub fn claims_plain_view(text: Str, guest: Guest, incident: Incident) -> Bool {
     and ["my", "the", "your"].any(whose => says(text, guest, :saw, "{whose} {incident.name}"))
 }
 
+// Whether what "wait" prints says that the Duchess knows of the incident.
+pub fn tells_duchess_knows(morning: Str, day: Day, incident: Incident) -> Bool {
+  findings = reports_in(morning, day).flat_map(report => report.findings)
+  is_reported = [Knowledge.plain_view, :knows].any(knowledge => {
+    findings.has(Finding { guest: :duchess, incident, knowledge })
+  })
+
+  is_reported or post_in(morning).any(letter => {
+    letter.paragraphs.any(text => names(text, incident) and is_from_duchess(text, letter.sender))
+  })
+}
+
+// Whether a paragraph is her own, or repeats what she said.
+fn is_from_duchess(text: Str, sender: Guest) -> Bool {
+  things = Incident.all.flat_map(incident => {
+    ["my", "the", "your"].map(whose => "{whose} {incident.name}")
+  })
+
+  sender == :duchess
+    or text.contains(voices.say(sender, :compared_notes, other: "the Duchess"))
+    or things.any(thing => text.starts_with(voices.say(sender, :was_told, 0, thing, "the Duchess")))
+}
+
 pub fn answers_confession(text: Str, guest: Guest) -> Bool {
   says(text, guest, :admitted)
     or text.contains("You confess it")

@@ -18,13 +18,20 @@ pub data Evening { chain: List<Incident>, sightings: List<Sighting>, recollectio
 pub fn Evening.new(seed: Int) -> Evening {
   claim any incident in result.chain { result.view(:duchess, incident) is none }
 
+  // Whatever the player remembers the Duchess noticing, she did.
+  claim is_borne_out(result.recollections[Int(Guest.duchess)], result.sightings)
+
   var rng = random.new(seed)
   chain = draw_chain(edit rng)
   unplaced = pick(edit rng, Guest.all)
   var sightings = List<Sighting>(), recollections = List<Recollection>()
   for guest in Guest.all {
+    invariant every memory in recollections { is_borne_out(memory, sightings) }
+
     place = if guest == :duchess { Place.dais } else { pick(edit rng, Place.all) }
     for incident in chain {
+      invariant every memory in recollections { is_borne_out(memory, sightings) }
+
       if draw_view(edit rng, guest, place, incident) is some(view) {
         sightings.push(Sighting { guest, incident, view })
       }
@@ -49,6 +56,14 @@ pub fn Evening.new(seed: Int) -> Evening {
   }
 
   evening
+}
+
+spec fn is_borne_out(memory: Recollection, sightings: [Sighting]) -> Bool {
+  if memory.did_notice {
+    any seen in sightings {
+      seen.guest == memory.guest and seen.incident == memory.incident
+    }
+  }
 }
 
 // She never forgives six, so she has to miss one. It's the last that happened away from her dais,

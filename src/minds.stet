@@ -37,6 +37,9 @@ pub type Mind {
     every accusation in old @accusations { @accusations.has(accusation) }
   }
 
+  // Nobody has heard blame for an incident without knowing of it.
+  claim every accusation in @accusations { @opinions[Int(accusation.incident)].is_known() }
+
   // Nothing mends an incident until a letter brings it up, and nothing mends the last straw.
   claim every incident: Incident {
     opinion = @opinions[Int(incident)]
@@ -398,6 +401,10 @@ fn disproof(excuse: Excuse, theirs: Opinion) -> Disproof? {
   }
 }
 
+pub spec fn both_know(one: Mind, other: Mind, incident: Incident) -> Bool {
+  one.opinion(incident).is_known() and other.opinion(incident).is_known()
+}
+
 // One side of a conversation.
 pub fn Mind.listen_to(edit self, other: Mind) -> List<News> {
   // The guest learns nothing but what the other knows.
@@ -423,6 +430,9 @@ pub fn Mind.listen_to(edit self, other: Mind) -> List<News> {
     exposure_costs((old self).opinion(incident), @opinion(incident))
   }
 
+  // Both now know of whatever the news is about.
+  claim every item in result { both_know(self, other, item.incident()) }
+
   var news = List<News>()
   for at, incident in Incident.all {
     invariant every topic: Incident {
@@ -430,6 +440,17 @@ pub fn Mind.listen_to(edit self, other: Mind) -> List<News> {
       @opinion(topic).story
         == if Int(topic) < at { after_meeting(story, other.opinion(topic)) } else { story }
     }
+
+    invariant every topic: Incident {
+      was = (old self).opinion(topic)
+      if Int(topic) < at { exposure_costs(was, @opinion(topic)) } else { @opinion(topic) == was }
+    }
+
+    invariant every accusation in other.accusations {
+      Int(accusation.incident) >= at or @opinion(accusation.incident).is_known()
+    }
+
+    invariant every item in news { both_know(self, other, item.incident()) }
 
     edit opinion = @opinions[Int(incident)]
     if not opinion.is_known() and other.brings_up(incident) {
@@ -443,6 +464,8 @@ pub fn Mind.listen_to(edit self, other: Mind) -> List<News> {
   }
 
   for accusation in other.accusations {
+    invariant every item in news { both_know(self, other, item.incident()) }
+
     if @accusations.has(accusation) { continue }
     @accusations.push(accusation)
     if accusation.scapegoat == @guest { news.push(:slandered(accusation.incident)) }

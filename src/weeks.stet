@@ -117,6 +117,11 @@ pub type Week {
     }
   }
 
+  // Gossip that's waiting to be sent is known to both who shared it.
+  claim every guest: Guest {
+    every postscript in @desks[Int(guest)].postscripts { is_shared(self, guest, postscript) }
+  }
+
   // Every guinea is accounted for.
   claim 0 <= @purse == 4 - @posted.sum(sent => amends_in(sent.letter)) - max(@asked.size - 2, 0)
 
@@ -145,6 +150,10 @@ spec fn has_grounds(week: Week, guest: Guest, incident: Incident) -> Bool {
       sent.reader == guest and minds.mentions(sent.letter, incident)
     }
   }
+}
+
+pub spec fn is_shared(week: Week, writer: Guest, postscript: Postscript) -> Bool {
+  minds.both_know(week.mind(writer), week.mind(postscript.informant), postscript.news.incident())
 }
 
 spec fn have_met(week: Week, a: Guest, b: Guest) -> Bool {
@@ -408,6 +417,12 @@ pub fn Week.next_day(edit self) -> Morning {
 
   claim every guest: Guest { (old self).is_awaiting(guest) or not @is_awaiting(guest) }
 
+  // The post shows its writers as they are, and gossip that both of its sharers know of.
+  claim every mail in result.post {
+    identical(mail.mind, @minds[Int(mail.mind.guest)])
+      and every postscript in mail.postscripts { is_shared(self, mail.mind.guest, postscript) }
+  }
+
   // Each of the day's enquiries gets one true report, in the order that they were made.
   spec made = (old @asked).filter(enquiry => enquiry.day == old @day)
   claim @day == old @day + 1 and @asked == old @asked and result.reports.size == made.size
@@ -482,6 +497,8 @@ fn Week.spend_afternoon(edit self) {
 
 // Only a slander will make a guest write first.
 fn Week.jot_down(edit self, guest: Guest, informant: Guest, all_news: [News]) {
+  proved require every news in all_news { is_shared(self, guest, Postscript { informant, news }) }
+
   for news in all_news {
     if news is :slandered(_) or @has_written(guest) {
       @desks[Int(guest)].postscripts.push(Postscript { informant, news })

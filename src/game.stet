@@ -6,11 +6,13 @@ import ./commands { Command, Mistake }
 import ./enquiries { Topic }
 import ./epilogue
 import ./guests { Guest }
+import ./incidents { Incident }
 import ./letters { Sentence }
-import ./notebook { Notebook }
+import ./notebook { Notebook, all_six_warning, keeps_warning }
 import ./prose { hanging, paragraph }
 import ./replies
 import ./servants
+import ./verdicts
 import ./weeks { Morning, Refusal, Week }
 
 data Draft { reader: Guest, sentences: List<Sentence> = [] }
@@ -22,6 +24,29 @@ pub type Game {
   asides: Asides = Asides(),
   draft: Draft? = none,
   has_quit: Bool = false,
+}
+  // Whatever the player has been shown that the Duchess knows of, she does.
+  claim is_true_of_duchess(@notebook, @week)
+
+  // The warning is never withdrawn.
+  claim every method { keeps_warning(old @notebook, @notebook) }
+
+spec fn is_true_of_duchess(notes: Notebook, week: Week) -> Bool {
+  every incident: Incident {
+    if notes.known_to_duchess.has(incident) { duchess_knows(week, incident) }
+  }
+}
+
+spec fn duchess_knows(week: Week, incident: Incident) -> Bool {
+  week.opinion(:duchess, incident).is_known()
+}
+
+// It's never withdrawn, so this still applies to the game on Sunday.
+pub proof fn warning_never_cries_wolf(game: Game) {
+  require game.notebook.is_warning_due()
+
+  claim Incident.all.count(incident => duchess_knows(game.week, incident)) >= 6
+  claim verdicts.ending(game.week) is not :triumph | :invited
 }
 
 // Why a command can't be carried out at the writing desk.
@@ -111,10 +136,10 @@ fn Game.begin(edit self, reader: Guest) -> Text {
   recollection = briefing.recollection(@week.evening.recollections[Int(reader)])
   memory = @notebook.reminder(reader, recollection)
   incidents = @week.evening.chain.map(incident => incident.name).join(", ")
-  warning = if reader == :duchess { @notebook.warning() } else { none }
+  should_warn = reader == :duchess and @notebook.is_warning_due()
   paragraph("You take a fresh sheet. {memory}")
     + @notebook.reported_of(reader)
-    + (warning else "")
+    + (if should_warn { all_six_warning } else { "" })
     + paragraph("On your conscience: {incidents}.")
 }
 
@@ -159,20 +184,38 @@ fn Game.wait(edit self) -> Text {
   @check_desk_is_clear()
   @draft = none
   Morning { post, reports } = @week.next_day()
+  prove every mail in post {
+    every incident: Incident {
+      if notebook.shows_duchess_knows(mail, incident) { duchess_knows(@week, incident) }
+    }
+  }
+
+  prove every report in reports {
+    every finding in report.findings {
+      finding.knowledge == :unaware or @week.opinion(finding.guest, finding.incident).is_known()
+    }
+  }
+
   var pages: List<Text> = [@heading()]
   if post.is_empty() { pages.push("Nothing in the post but a tailor's circular.\n") }
   for mail in post {
+    invariant is_true_of_duchess(@notebook, @week)
+    invariant keeps_warning(old @notebook, @notebook)
+
     @notebook.record(mail)
     letter = replies.mail_text(mail, edit @asides)
     pages.push("From {mail.mind.guest.title}:\n\n{letter}\n{ruled_line}\n")
   }
 
   for report in reports {
+    invariant is_true_of_duchess(@notebook, @week)
+    invariant keeps_warning(old @notebook, @notebook)
+
     pages.push("{servants.report_text(report, @notebook.reports)}\n{ruled_line}\n")
     @notebook.record_report(report)
   }
 
-  if not @week.is_over() and @notebook.warning() is some(warning) { pages.push(warning) }
+  if not @week.is_over() and @notebook.is_warning_due() { pages.push(all_six_warning) }
   pages.push(if @week.is_over() { epilogue.page(@week) } else { @agenda() })
   pages.join("\n")
 }

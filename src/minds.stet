@@ -37,7 +37,8 @@ pub type Mind {
     every accusation in old @accusations { @accusations.has(accusation) }
   }
 
-  // Nobody has heard blame for an incident without knowing of it.
+  // Nobody has read of an incident, or heard blame for it, without knowing of it.
+  claim every incident in @subjects { @opinions[Int(incident)].is_known() }
   claim every accusation in @accusations { @opinions[Int(accusation.incident)].is_known() }
 
   // Nothing mends an incident until a letter brings it up, and nothing mends the last straw.

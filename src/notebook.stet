@@ -18,7 +18,7 @@ const key = "Each ! is a measure of resentment. A sentence that works removes tw
 
 const reports_key = "By Mossop's account, \"plain\" is a plain view, and \"knows\" is something glimpsed, heard of or read. Either may have been forgiven."
 
-const all_six_warning = "The Duchess knows of all six. Her invitation is past praying for.\n"
+pub const all_six_warning = "The Duchess knows of all six. Her invitation is past praying for.\n"
 
 pub type Notebook {
   last_heard: Map<Guest, Mind> = Map(),
@@ -26,6 +26,11 @@ pub type Notebook {
   pub readonly reports: List<Report> = [],
   // What the player has been shown that the Duchess knows of. She may know of more.
   pub readonly known_to_duchess: Set<Incident> = Set(),
+}
+  claim every method { keeps_warning(old self, self) }
+
+pub spec fn keeps_warning(before: Notebook, after: Notebook) -> Bool {
+  if before.is_warning_due() { after.is_warning_due() }
 }
 
 pub fn Notebook.new() -> Notebook { Notebook {} }
@@ -36,6 +41,11 @@ pub fn Notebook.record_recollection(edit self, memory: Recollection) {
 
 // A letter is read as soon as it's sent.
 pub fn Notebook.record_sent(edit self, reader: Guest, letter: [Sentence]) {
+  claim every incident in @known_to_duchess {
+    (old @known_to_duchess).has(incident)
+      or (reader == :duchess and minds.mentions(letter, incident))
+  }
+
   if reader == :duchess {
     @known_to_duchess.extend(letter.map(sentence => sentence.incident))
   }
@@ -44,6 +54,10 @@ pub fn Notebook.record_sent(edit self, reader: Guest, letter: [Sentence]) {
 // A guest's first reply shows all that they know, and later post shows each change. A note from
 // someone who has never replied shows only their mood.
 pub fn Notebook.record(edit self, mail: Mail) {
+  claim every incident in @known_to_duchess {
+    (old @known_to_duchess).has(incident) or shows_duchess_knows(mail, incident)
+  }
+
   guest = mail.mind.guest
   @last_heard[guest] = mail.mind
   if mail.reply is not none { @replied.add(guest) }
@@ -52,7 +66,7 @@ pub fn Notebook.record(edit self, mail: Mail) {
 
 // Gossip is known to both who shared it. Her own reply names all that she knows, unless an earlier
 // one did. Anyone else's says who told them of an incident, but only of one that it answers.
-fn shows_duchess_knows(mail: Mail, incident: Incident) -> Bool {
+pub fn shows_duchess_knows(mail: Mail, incident: Incident) -> Bool {
   is_hers = mail.mind.guest == :duchess
   is_her_gossip = mail.postscripts.any(postscript => {
     postscript.news.incident() == incident and (is_hers or postscript.informant == :duchess)
@@ -67,6 +81,12 @@ fn shows_duchess_knows(mail: Mail, incident: Incident) -> Bool {
 }
 
 pub fn Notebook.record_report(edit self, report: Report) {
+  claim every incident in @known_to_duchess {
+    (old @known_to_duchess).has(incident) or any finding in report.findings {
+      finding.guest == :duchess and finding.incident == incident and finding.knowledge != :unaware
+    }
+  }
+
   @reports.push(report)
   for finding in report.findings {
     if finding.guest == :duchess and finding.knowledge != :unaware {
@@ -76,9 +96,8 @@ pub fn Notebook.record_report(edit self, report: Report) {
 }
 
 // It goes by what the player has been shown, since what she really knows is a secret until Sunday.
-pub fn Notebook.warning(self) -> Text? {
-  shown = Incident.all.count(incident => @known_to_duchess.has(incident))
-  if shown >= 6 { all_six_warning } else { none }
+pub fn Notebook.is_warning_due(self) -> Bool {
+  Incident.all.count(incident => @known_to_duchess.has(incident)) >= 6
 }
 
 pub fn Notebook.page(self, chain: [Incident]) -> Text {
@@ -86,7 +105,7 @@ pub fn Notebook.page(self, chain: [Incident]) -> Text {
   moods = @last_heard.map((_, mind) => mood_text(mind)).join(" ")
   full_key = if @reports.is_empty() { key } else { "{key} {reports_key}" }
   footnotes = paragraph("{full_key}\n\n{moods}".trim_end())
-  warning = @warning().map(line => "\n{line}") else ""
+  warning = if @is_warning_due() { "\n{all_six_warning}" } else { "" }
   "YOUR NOTES, FROM THEIR LAST LETTERS\n\n{grid}\n{footnotes}{warning}{@report_list()}"
 }
 

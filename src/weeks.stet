@@ -305,6 +305,11 @@ pub fn Week.post(edit self, reader: Guest, letter: [Sentence]) {
     }
   }
 
+  // The reader now knows of all that it mentions.
+  claim if succeeds {
+    every sentence in letter { @opinion(reader, sentence.incident).is_known() }
+  }
+
   // No reply that's waiting is lost.
   claim every guest: Guest {
     if (old self).is_awaiting(guest) { identical(@desks[Int(guest)], (old @desks)[Int(guest)]) }

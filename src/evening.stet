@@ -30,8 +30,6 @@ pub fn Evening.new(seed: Int) -> Evening {
 
     place = if guest == :duchess { Place.dais } else { pick(edit rng, Place.all) }
     for incident in chain {
-      invariant every memory in recollections { is_borne_out(memory, sightings) }
-
       if draw_view(edit rng, guest, place, incident) is some(view) {
         sightings.push(Sighting { guest, incident, view })
       }

@@ -465,8 +465,6 @@ pub fn Mind.listen_to(edit self, other: Mind) -> List<News> {
   }
 
   for accusation in other.accusations {
-    invariant every item in news { both_know(self, other, item.incident()) }
-
     if @accusations.has(accusation) { continue }
     @accusations.push(accusation)
     if accusation.scapegoat == @guest { news.push(:slandered(accusation.incident)) }

@@ -43,3 +43,11 @@ expect_text 'Your man runs round with it'
   echo wait
 } | "$PROGRAM" > out
 [ "$(grep -c '^Mossop, on the trousers:' out)" -eq 1 ] || { echo 'expected one report'; exit 1; }
+
+# The warning, on 10,000 pages of notes and as many sheets, after Tuesday's own.
+{
+  printf 'ask duchess\nwait\n'
+  yes notes | head -n 10000
+  yes 'write duchess' | head -n 10000
+} | "$PROGRAM" --seed 2 > out
+[ "$(grep -c '^The Duchess knows of all six' out)" -eq 20001 ] || { echo 'wrong warnings'; exit 1; }

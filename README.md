@@ -5,7 +5,9 @@ Saturday to write to five guests, without knowing how much each of them noticed.
 what you leave out, are astonished by what they had missed, and compare notes in the afternoons.
 To be invited again, you need the Duchess and two of the others by Sunday. She can forgive five
 incidents, but never all six. She always misses at least one at the reception, though that's no
-promise that every evening can be won.
+promise that every evening can be won. Once your memory, your own letters, the post and Mossop have
+between them shown that she knows of all six, you're warned each morning before Sunday, in your notes
+and on a fresh sheet to her.
 
 Your man Mossop makes two trips a day. In place of carrying a letter, he can ask below stairs what
 one guest knows, or who knows of one incident, and report the next morning. The week's first two
@@ -31,9 +33,9 @@ Type one command on each line. `help` lists them all, with the etiquette. With `
 
 ## What's proved
 These hold for any evening, letters and enquiries, unless the program panics. The claims are in
-src/evening.stet, src/weeks.stet, src/minds.stet, src/opinions.stet and src/verdicts.stet. They stop
-at what the guests think and what the post and the reports hold, so all that's typed or printed is
-only tested.
+src/evening.stet, src/weeks.stet, src/minds.stet, src/opinions.stet, src/verdicts.stet,
+src/notebook.stet and src/game.stet. They stop at what the guests think, what the post and the
+reports hold and whether the warning is due, so all that's typed or printed is only tested.
 - The Duchess starts the week not knowing of at least one of the evening's incidents. Which one she
   misses is only tested.
 - A guest resents an incident only if they witnessed it, were told by a guest who already knew and
@@ -55,7 +57,9 @@ only tested.
 - The ending is never an invitation once your letters to the Duchess have brought up six incidents,
   or she knows of six. That she forgives five, and says why she won't forgive the sixth, is only
   tested.
-- A posted letter gets one reply, which holds a remark for each of its sentences, is handed over
+- The warning is due only if the Duchess really knows of six incidents. It then stays due, and the
+  ending is never an invitation. That it does fall due, and when, is only tested.
+ one reply, which holds a remark for each of its sentences, is handed over
   unchanged, and isn't outstanding at the verdict. The day on which it comes is only tested.
 - Each enquiry gets one report, the next morning, in the order asked. It covers all of the evening's
   incidents or all five guests, and is right about who had a plain view and who knows that morning.
@@ -76,6 +80,8 @@ only tested.
   Two games that differ by one sighting, or by whom Miss Quill visits, print the same until their
   post or the facts of a report differ. But whom she visits can be worked out from the rest of the
   diary.
+- The warning is printed just when the pages and your letters have shown all six, and never on
+  Sunday or on another guest's sheet. It changes no letter, report or verdict.
 - What you remember of the evening is true, on all 100,000 evenings that a new game draws from.
 - Reading commands, with every name that they take. A word that's quoted as unknown is one that you
   typed, and no sequence of commands crashes the game.

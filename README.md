@@ -6,8 +6,8 @@ what you leave out, are astonished by what they had missed, and compare notes in
 To be invited again, you need the Duchess and two of the others by Sunday. She can forgive five
 incidents, but never all six. She always misses at least one at the reception, though that's no
 promise that every evening can be won. Once your memory, your own letters, the post and Mossop have
-between them shown that she knows of all six, you're warned each morning before Sunday, in your notes
-and on a fresh sheet to her.
+between them shown that she knows of all six, you're warned each morning before Sunday, in your
+notes and on a fresh sheet to her.
 
 Your man Mossop makes two trips a day. In place of carrying a letter, he can ask below stairs what
 one guest knows, or who knows of one incident, and report the next morning. The week's first two

@@ -32,11 +32,9 @@ Type one command on each line. `help` lists them all, with the etiquette. With `
     notes
 
 ## What's proved
-These hold for any evening, letters and enquiries, unless the program panics. The claims are in
-src/evening.stet, src/weeks.stet, src/minds.stet, src/opinions.stet, src/verdicts.stet,
-src/notebook.stet and src/game.stet. They stop at what the guests think, what the post and the
-reports hold and whether the warning is due, so all that's typed or printed is only tested.
-- The Duchess starts the week not knowing of at least one of the evening's incidents. Which one she
+These hold for any evening, letters and enquiries, unless the program panics. They're about the
+rules inside the game. Reading what you type, and all that's printed, are only tested.
+- The Duchess starts the week unaware of at least one of the evening's incidents. Which one she
   misses is only tested.
 - A guest resents an incident only if they witnessed it, were told by a guest who already knew and
   whom they have met, or read of it in a letter that you sent them.
@@ -45,35 +43,41 @@ reports hold and whether the warning is due, so all that's typed or printed is o
   incident, or they meet a guest who had a plain view, believes another or has found one out. If you
   keep to one excuse for something that nobody saw plainly, it's never exposed. Which excuses are
   believed in the first place is only tested.
-- Being caught out never pays: an admission just after an exposure leaves the incident more resented
-  than one just before it would have. The same comparison of whole letters is only tested, and so is
-  how much an exposure gives back.
+- Being caught out should never pay, but only part of that is proved: admitting an incident just
+  after your excuse is exposed leaves it more resented than admitting it just before. Over several
+  letters, a lie that's caught can still do better than no lie, which is a bug (see REVIEWS.md).
 - Nobody hears that you blamed someone unless a letter of yours did, and nobody forgets it. A reader
-  keeps the blame to pass on, believed or not, if they hadn't forgiven the incident or it falls on
-  themselves. They ignore other blame while the incident stays forgiven. At each meeting in the
-  diary, both guests hear all the blame that the other has kept.
-- A guest invites you if, and only if, they don't know that you blamed them and resent at most one
-  point. The ending is an invitation if, and only if, the Duchess and two others do.
-- The ending is never an invitation once your letters to the Duchess have brought up six incidents,
-  or she knows of six. That she forgives five, and says why she won't forgive the sixth, is only
-  tested.
-- The warning is due only if the Duchess really knows of six incidents. It then stays due, and the
-  ending is never an invitation. That it does fall due, and when, is only tested.
- one reply, which holds a remark for each of its sentences, is handed over
-  unchanged, and isn't outstanding at the verdict. The day on which it comes is only tested.
+  remembers your blame, believed or not, if it falls on them or they hadn't forgiven the incident.
+  They ignore other blame while the incident stays forgiven. When two guests meet, each hears all
+  the blame that the other remembers.
+- A guest invites you if, and only if, they don't know that you blamed them and have at most one
+  point of resentment (one `!` in your notes). You win if, and only if, the Duchess and two others
+  invite you.
+- You can't win once your letters to the Duchess have brought up six incidents, or she knows of six.
+  That she can forgive five, and says why she won't forgive the sixth, is only tested.
+- The game decides to warn you only if the Duchess really knows of six incidents. It never goes back
+  on that, and you can't then win. That it warns you at all, and when, is only tested. She may know
+  of all six without your being warned.
+- Each letter that you send gets one reply before the verdict, with a remark on each of your
+  sentences. The day on which it comes is only tested.
 - Each enquiry gets one report, the next morning, in the order asked. It covers all of the evening's
   incidents or all five guests, and is right about who had a plain view and who knows that morning.
 - Making an enquiry changes no guest's mind, and no letter of yours or theirs. That the rest of the
   week then brings the same post and verdict is only tested.
-- The purse never goes below zero, and falls by just the amends that were sent, and a guinea for
+- Your purse never goes below zero, and falls by just the amends that were sent, and a guinea for
   each enquiry after the second. Mossop never makes more than two trips in a day.
-- He takes every letter and enquiry that keeps to the rules, and no other, and one that he refuses
-  changes nothing. The rule that your desk must be clear first is only tested.
+- Mossop refuses a letter or an enquiry if, and only if, it's too late in the week, he has no trip
+  left, you can't pay, it names an incident that never happened, you're waiting for that reader's
+  reply, or you've made that enquiry already today. A refusal changes nothing. That you must first
+  send or burn an unfinished letter is only tested.
+
+The claims are in src/evening.stet, src/weeks.stet, src/minds.stet, src/opinions.stet,
+src/verdicts.stet, src/notebook.stet and src/game.stet.
 
 ## What's only tested
-- How much each sentence helps or hurts, which incidents guests pass on, when the post comes, and
-  the ways to lose. Over a thousand whole weeks are compared, at every step, with a plain model of
-  NOTES.md in src/model.tests.
+- How much each sentence helps or hurts, what an exposure costs, which incidents guests pass on,
+  when the post comes, and the ways to lose. Over a thousand whole weeks are compared, at every
+  step, with a plain model of NOTES.md in src/model.tests.
 - What "wait" prints, in drawn weeks that are typed into the game. Each reply names and answers
   every admission, and the gossip, the moods, the reports and the verdict agree with the model.
 - The notes and a fresh sheet show each guest as their last letter and Mossop's reports left them.

@@ -1,5 +1,41 @@
 # Reviews
 
+## 2027-01-07, at 2ae9fe6
+This looked where the review below didn't. It found one small bug, and has one question for the
+owner. The code hasn't changed since that review, so its two bugs are still open.
+
+### Bug
+1. **`next letter` ends the day, and on Saturday the game.** With `--seed 7`, type `wait` five
+   times, and then `write colonel`, `admit trifle` and `send`. One trip is left. Type `next letter`.
+   - Right answer: it begins another letter, or is refused and costs nothing. It doesn't ask for the
+     morning, and neither `help`, README.md nor NOTES.md says that "next" means `wait`.
+   - What it did: it went straight to Sunday's verdict and exited, so the Duchess can't be written
+     to. On an earlier day, it loses that day's remaining trips. Put before the last `write duchess`
+     in test/winning-week.txt, it turns "YOU ARE INVITED AGAIN" into "NOT INVITED".
+   - `the post` is misread too. The game uses those words only for the letters that arrive, but they
+     send the letter on the desk. After `write duchess` they send her a blank sheet, which can't be
+     taken back, and she can't be written to again for three days.
+
+### For the owner to decide
+**Should a line be told "The letter says that already" when only part of it is there?** With
+`--seed 7`, type `write colonel`, `admit trifle`, and then `admit the trifle and the harp`. That's
+the whole answer, but the letter doesn't mention the harp, and the harp isn't added. A player who
+believes it and types `send` has the Colonel bristle at the harp's omission. A test expects this
+answer, so it looks deliberate, but neither README.md nor NOTES.md gives the rule.
+
+### What was tried, and held
+- The wording of the post, in 3,000 random weeks with short and very long letters, `undo` and
+  `burn`. Each of 24,078 letters was matched with a model that isn't committed: how the writer knew
+  of each incident, the answer to each sentence, what's forgiven, omissions, postscripts and the
+  closing mood. All agreed, and no line was too wide. The model was written after reading the code.
+- Rule 7, where README.md says that a better recipe may exist. A faster search of 369 million weeks,
+  counting repeats, never beat 65 wins, against the thoughtful player's 77. It ran on a copy of the
+  rules in C, which gives README.md's 63 and 65 for the two known recipes. Runs that started from
+  nothing reached at most 51. It isn't exhaustive either.
+- About 75 odd commands, a last line with no line feed, a line of 300 MB, and the game piped into
+  itself. A full disk, a closed input or output, and a folder as input each give a message and exit
+  code 1. A new game's number replayed its opening with `--seed`.
+
 ## 2027-01-07, at bfbe03e
 Two bugs were found, and there's one question for the owner.
 

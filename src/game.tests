@@ -568,12 +568,7 @@ test "the notes are true and no secret leaks, in a hundred busy weeks" {
 // without one. Returns the marks against the incident in his column of the notes.
 fn points_with_colonel(incident: Incident, letters_by_day: [Text], quiet_days: Int = 0) -> Int {
   var game = Game(7)
-  for letter in letters_by_day {
-    _ = game.respond("write colonel")
-    for line in letter.lines() { expect game.respond(line).starts_with("  \"") }
-    _ = game.type_in(["send", "wait"])
-  }
-
+  for letter in letters_by_day { _ = game.spend_day(:colonel, letter) }
   for _ in 0..quiet_days { _ = game.respond("wait") }
   printed.entry_in(game.respond("notes"), :colonel, incident).count("!")
 }
@@ -610,6 +605,66 @@ test "an exposure at a meeting undoes the excuse and the admission" {
   monday = "plead wasp train\nadmit train"
   expect points_with_colonel(:train, [monday]) == 3
   expect points_with_colonel(:train, [monday], quiet_days: 2) == 8
+}
+
+// Sends a letter with a command on each line, and waits. Returns the next morning's page.
+fn Game.spend_day(edit self, reader: Guest, letter: Str) -> Text {
+  _ = @respond("write {reader.name}")
+  for line in letter.lines() { expect @respond(line).starts_with("  \"") }
+  expect @respond("send").contains("Your man runs round with it.")
+  @respond("wait")
+}
+
+// Writes daily to a guest who answers in a day. Returns what each morning's notes give the
+// incident, with a * if that morning's reply lists it as left out.
+fn Game.follow(edit self, reader: Guest, incident: Incident, letters_by_day: [Text]) -> Text {
+  var mornings = List<Text>()
+  for letter in letters_by_day {
+    [reply] = printed.post_in(@spend_day(reader, letter)) else panic("one reply was due")
+    entry = printed.entry_in(@respond("notes"), reader, incident)
+    points = if entry.starts_with("!") { "{entry.size}" } else { entry }
+    mornings.push(if printed.omissions_in(reply).has(incident) { "{points}*" } else { points })
+  }
+
+  mornings.join(" ")
+}
+
+test "a lie that Miss Quill sees through doesn't win evening 557" {
+  (plea, points) = each(("", "3* 4* 2"), ("plead a wasp for the trousers\n", "4 5* 3"))
+  var game = Game(557)
+  expect game.follow(:quill, :trousers, ["{plea}admit bust pug hat", "", "admit trousers"])
+    == points
+  _ = game.spend_day(:duchess, "admit pug hat")
+  _ = game.respond("wait")
+  expect game.spend_day(:aunt, "admit trousers").contains("NOT INVITED")
+}
+
+test "an exposed excuse doesn't cover the letters that follow it" {
+  (plea, points) = each(("", "5* 6* 4"), ("\nplead wasp trifle", "6 7* 5"))
+  var game = Game(7)
+  expect game.follow(:colonel, :trifle, [
+    "admit trousers shawl{plea}",
+    "admit harp\namends harp",
+    "admit trifle",
+  ]) == points
+}
+
+test "an exposure at a meeting counts the letters that the excuse had covered" {
+  (monday, points) = each(("", "3* 4* 5* 3"), ("plead wound trousers", "(wound) (wound) 6 4"))
+  var game = Game(7)
+  expect game.follow(:colonel, :trousers, [monday, "admit shawl", "admit harp", "admit trousers"])
+    == points
+}
+
+test "no letter counts from the first that admits, blames or makes amends" {
+  (sentence, points) = each(("admit", "3 3"), ("blame bishop", "2 2"), ("amends", "3 3"))
+  var game = Game(7)
+  expect game.follow(:colonel, :trifle, ["plead wasp trifle\n{sentence} trifle", ""]) == points
+}
+
+test "another excuse after an exposure counts, but isn't listed as left out" {
+  var game = Game(7)
+  expect game.follow(:colonel, :trifle, ["plead wasp trifle", "plead love trifle", ""]) == "6 7 8*"
 }
 
 // All that the program prints in a week without letters.

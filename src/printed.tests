@@ -123,6 +123,13 @@ fn is_from_duchess(text: Str, sender: Guest) -> Bool {
     or things.any(thing => text.starts_with(voices.say(sender, :was_told, 0, thing, "the Duchess")))
 }
 
+// The incidents that a reply complains were left out.
+pub fn omissions_in(reply: Received) -> List<Incident> {
+  (lead, _) = voices.say(reply.sender, :omission, thing: "|").cut('|')
+  complaint = reply.paragraphs.first_where(text => text.starts_with(lead)) else return []
+  Incident.all.filter(incident => names(complaint, incident))
+}
+
 pub fn answers_confession(text: Str, guest: Guest) -> Bool {
   says(text, guest, :admitted)
     or text.contains("You confess it")

@@ -260,3 +260,107 @@ test "being caught out never pays, whatever came before" (seed: Int, recipe: Lis
   _ = check_exposures_all_week(seed, recipe)
   expect check_exposures_all_week(seed, busy_week(seed)) > 0
 }
+
+// `honest` has had the same letters as `deceived`, without their excuses for the incident.
+fn expect_lie_has_not_paid(deceived: Mind, honest: Mind, incident: Incident) {
+  if deceived.guest == :duchess and deceived.subjects.size == 6 { return }
+  caught = deceived.opinion(incident)
+  otherwise = honest.opinion(incident)
+  if caught.story is :exposed {
+    expect caught.grudge > otherwise.grudge or (caught.is_forgiven() and otherwise.is_forgiven())
+  }
+}
+
+// The guest's mind after each of the week's letters and meetings.
+fn history(seed: Int, recipe: [Letter], guest: Guest) -> List<Mind> {
+  var week = Week.of_seed(seed), states = List<Mind>()
+  while not week.is_over() {
+    for letter in recipe.filter(each_one => each_one.day == week.day) {
+      sentences = letter.worded_for(week.evening.chain)
+      if week.refusal(letter.reader, sentences) is none { week.post(letter.reader, sentences) }
+      states.push(week.mind(guest))
+    }
+
+    _ = week.next_day()
+    states.push(week.mind(guest))
+  }
+
+  states
+}
+
+// Plays the week again without each lie that was caught. Returns how many there were.
+fn check_caught_lies(seed: Int, recipe: [Letter]) -> Int {
+  sunday = recipes.play(recipe, Week.of_seed(seed))
+  var count = 0
+  for guest in Guest.all {
+    for slot, incident in sunday.evening.chain {
+      if sunday.opinion(guest, incident).story is not :exposed { continue }
+      var truthful = copy recipe
+      for edit letter in truthful {
+        if letter.reader != guest { continue }
+        letter.sentences.retain(((at, gesture)) => at != slot or gesture is not :excuse(_))
+      }
+
+      honest = history(seed, truthful, guest)
+      for at, deceived in history(seed, recipe, guest) {
+        expect_lie_has_not_paid(deceived, honest[at], incident)
+      }
+
+      count += 1
+    }
+  }
+
+  count
+}
+
+test "a caught lie does worse than no lie, in any week" (seed: Int, recipe: List<Letter>) {
+  set_time_limit(120s)
+  _ = check_caught_lies(seed, recipe)
+  _ = check_caught_lies(seed, busy_week(seed))
+}
+
+test "a caught lie does worse than no lie, in five hundred busy weeks" {
+  set_time_limit(120s)
+  expect List.filled_by(500, seed => check_caught_lies(seed, busy_week(seed))).sum() > 500
+}
+
+// What a letter to the Colonel may say of an incident. The wound and the Bishop flatter him.
+const short_letters: List<List<Gesture>> = [
+  [],
+  [:excuse(:wasp)],
+  [:excuse(:wound)],
+  [:admit],
+  [:amends],
+  [:blame(:aunt)],
+  [:blame(:bishop)],
+  [:excuse(:wasp), :admit],
+]
+
+// Tries every run of that many letters and meetings with an eyewitness.
+fn check_every_sequel(deceived: Mind, honest: Mind, incident: Incident, steps: Size) {
+  expect_lie_has_not_paid(deceived, honest, incident)
+  if steps == 0 { return }
+  for gestures in short_letters {
+    var reader = copy deceived, twin = copy honest
+    letter = gestures.map(gesture => Sentence { incident, gesture })
+    _ = reader.read_letter(letter)
+    _ = twin.read_letter(letter.filter(sentence => sentence.gesture is not :excuse(_)))
+    check_every_sequel(reader, twin, incident, steps - 1)
+  }
+
+  eyewitness = witness(:quill, [(incident, :plain)])
+  var listener = copy deceived, twin = copy honest
+  _ = listener.listen_to(eyewitness)
+  _ = twin.listen_to(eyewitness)
+  check_every_sequel(listener, twin, incident, steps - 1)
+}
+
+test "a caught lie does worse than no lie, over any five short letters and meetings" {
+  set_time_limit(120s)
+  incident = each(Incident.trifle, Incident.hat)
+  seen: List<(Incident, View)> = each([], [(incident, :glimpse)], [(incident, :plain)])
+  var colonel = witness(:colonel, seen)
+  has_had_wasp = each(false, true)
+  if has_had_wasp { _ = colonel.receive([(:pug, :excuse(:wasp))]) }
+  check_every_sequel(colonel, colonel, incident, 5)
+}

@@ -23,8 +23,10 @@ that she still misses one.
    and days it picks, and wherever the guineas go.
 7. The best week that a search finds, among those that send the same letters on every evening, wins
    fewer of them than the player who doesn't ask.
-8. Being caught out never pays. An exposure and then an admission leave an incident more resented
-   than the admission alone would have.
+8. Being caught out never pays, over any number of letters. From an exposure on, that guest resents
+   that incident more than if the same letters to them had had no excuse for it, unless it's fully
+   forgiven either way. This needn't hold of a Duchess to whom I've brought up all six. An exposure
+   and then an admission leave an incident more resented than the admission alone would have.
 9. On no evening does the Duchess start the week knowing all six incidents.
 10. A word that's quoted as unknown is one that I typed, capitals and control characters aside.
 11. Each enquiry gets one true report, the next morning.
@@ -63,6 +65,11 @@ that she still misses one.
   admission had really taken off, but not those of amends or blame. Then it raises the incident to
   at least its cost of 2 or 4, and adds 1. It may be admitted again, even in the letter that exposed
   it, but not excused.
+- An exposed excuse has spared you no omissions. Count your letters to that guest from the first
+  with an excuse for the incident, even a wasted one, stopping before the first that admits it,
+  blames anyone for it or makes amends for it. If one did that earlier, count none. Each adds 1
+  more: those already read at the exposure, and the others as they're read. A reply to one of those
+  others lists the incident as left out, unless that letter names it.
 - Blame adds 1 with a guest who had a plain view and still resents the incident, unless it falls on
   themselves, on their enemy or on a scapegoat that they've had before.
 - Blame is passed on, believed or not. But if the incident was forgiven before the letter came, and

@@ -43,9 +43,8 @@ rules inside the game. Reading what you type, and all that's printed, are only t
   incident, or they meet a guest who had a plain view, believes another or has found one out. If you
   keep to one excuse for something that nobody saw plainly, it's never exposed. Which excuses are
   believed in the first place is only tested.
-- Being caught out should never pay, but only part of that is proved: admitting an incident just
-  after your excuse is exposed leaves it more resented than admitting it just before. Over several
-  letters, a lie that's caught can still do better than no lie, which is a bug (see REVIEWS.md).
+- Admitting an incident just after your excuse is exposed leaves it more resented than admitting it
+  just before. That being caught out never pays over several letters is only tested.
 - Nobody hears that you blamed someone unless a letter of yours did, and nobody forgets it. A reader
   remembers your blame, believed or not, if it falls on them or they hadn't forgiven the incident.
   They ignore other blame while the incident stays forgiven. When two guests meet, each hears all
@@ -78,6 +77,10 @@ src/verdicts.stet, src/notebook.stet and src/game.stet.
 - How much each sentence helps or hurts, what an exposure costs, which incidents guests pass on,
   when the post comes, and the ways to lose. Over a thousand whole weeks are compared, at every
   step, with a plain model of NOTES.md in src/model.tests.
+- Being caught out never pays. From an exposure on, the guest resents the incident more than if the
+  same letters to them had had no excuse for it, unless it's forgiven either way, or you've brought
+  up all six with the Duchess. That's tried on drawn weeks, and on every run of five short letters
+  and meetings for the Colonel.
 - What "wait" prints, in drawn weeks that are typed into the game. Each reply names and answers
   every admission, and the gossip, the moods, the reports and the verdict agree with the model.
 - The notes and a fresh sheet show each guest as their last letter and Mossop's reports left them.

@@ -109,7 +109,7 @@ const etiquette: List<Text> = [
   "Leave out what they know, and they bristle. Bring up what they missed, and the shock takes two or three more sentences to mend.",
   "Each excuse and each scapegoat works once on each guest, and some flatter more than others. No excuse fools a guest who had a plain view.",
   "Guests who meet pass on whatever they haven't forgiven. An excuse is exposed if the other had a plain view, believes a different one, or has found you out.",
-  "Being found out undoes all the good of your excuse and your admission, and adds to the offence besides.",
+  "Being found out undoes all the good of your excuse and your admission, and adds to the offence besides. Each letter from your first excuse on then counts as leaving the thing out, until one admits it, blames someone or makes amends.",
   "Blame gets repeated, believed or not, unless the thing was forgiven already. Blame of the reader is repeated even then. If blame reaches the scapegoat, you have lost them for good.",
   "The Duchess can forgive five incidents, but never six. The sixth that your letters bring up with her is the last straw, and nothing mends it. So there must be one that she never hears of.",
   "Your man Mossop makes two trips a day, each with a letter or an enquiry. The week's first two enquiries are free, and each later one costs a guinea, in beer. He reports the next morning, so Saturday is too late to ask.",

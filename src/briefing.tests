@@ -29,6 +29,7 @@ test "the etiquette says what exposes an excuse, and when blame is repeated" {
 test "the etiquette says what being found out costs" {
   page = help().words().list().join(" ")
   expect page.contains("Being found out undoes all the good of your excuse and your admission")
+  expect page.contains("Each letter from your first excuse on then counts as leaving the thing out")
 }
 
 test "the help lists enquiries, and the etiquette gives their price" {

@@ -582,7 +582,7 @@ test "contradicting an excuse does worse than keeping to it" {
 }
 
 test "an exposure gives back all that a favorite excuse took off" {
-  expect points_with_colonel(:orchid, ["plead wound orchid\nplead love orchid"]) == 8
+  expect points_with_colonel(:orchid, ["plead wound orchid\nplead love orchid"]) == 9
 }
 
 test "amends still count after an exposure" {

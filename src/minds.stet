@@ -101,6 +101,11 @@ pub fn mentions(letter: [Sentence], incident: Incident) -> Bool {
   letter.any(sentence => sentence.incident == incident)
 }
 
+// Whether any sentence admits the incident, blames someone for it or makes amends for it.
+fn deals_with(sentences: [Sentence], incident: Incident) -> Bool {
+  sentences.any(sentence => sentence.incident == incident and sentence.gesture is not :excuse(_))
+}
+
 pub spec fn accuses(letter: [Sentence], accusation: Accusation) -> Bool {
   any sentence in letter {
     sentence.incident == accusation.incident and sentence.gesture == :blame(accusation.scapegoat)
@@ -249,21 +254,29 @@ pub fn Mind.read_letter(edit self, letter: [Sentence]) -> Reaction {
     remarks.push(Remark { sentence, reception })
   }
 
-  Reaction { remarks, omissions: @bristle_at_omissions() }
+  Reaction { remarks, omissions: @bristle_at_omissions(letter) }
 }
 
-// Returns what the guest resents, and no letter has mentioned.
-fn Mind.bristle_at_omissions(edit self) -> List<Incident> {
+// A letter counts against each incident that none has yet dealt with. An excuse puts that off until
+// it's exposed. Returns those that the guest bristles at, and this letter doesn't name.
+fn Mind.bristle_at_omissions(edit self, letter: [Sentence]) -> List<Incident> {
   claim every incident: Incident {
     was = (old self).opinion(incident)
     @opinion(incident).source == was.source and @opinion(incident).story == was.story
   }
 
-  omissions = Incident.all.filter(incident => {
-    @opinion(incident).is_resented() and not mentions(@sentences, incident)
-  })
+  var omissions = List<Incident>()
+  for incident in Incident.all {
+    edit opinion = @opinions[Int(incident)]
+    if not opinion.is_known() or deals_with(@sentences, incident) { continue }
+    if mentions(@sentences, incident) and opinion.story is not :exposed {
+      opinion.spare_omission()
+    } else {
+      opinion.bristle()
+      if not mentions(letter, incident) { omissions.push(incident) }
+    }
+  }
 
-  for incident in omissions { @opinions[Int(incident)].bristle() }
   omissions
 }
 

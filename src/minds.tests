@@ -59,7 +59,7 @@ test "changing an excuse exposes it" {
   _ = quill.receive([(:pug, :excuse(:wasp))])
   expect quill.opinion(:pug).is_forgiven()
   expect quill.receive([(:pug, :excuse(:love))]) == [:contradicted]
-  expect quill.opinion(:pug).grudge == 3
+  expect quill.opinion(:pug).grudge == 5
 }
 
 test "a letter that changes its excuse can mend the damage" {
@@ -67,7 +67,7 @@ test "a letter that changes its excuse can mend the damage" {
   _ = quill.receive([(:pug, :excuse(:wasp))])
   gesture = each(Gesture.admit, Gesture.amends, Gesture.blame(:aunt))
   expect quill.receive([(:pug, gesture), (:pug, :excuse(:love))]) == [:contradicted, :accepted]
-  expect quill.opinion(:pug).grudge == 1
+  expect quill.opinion(:pug).grudge == 2
 }
 
 test "a clumsy story can't undo a forgiveness that never rested on an excuse" {
@@ -126,7 +126,7 @@ test "an excuse is exposed by a plain view, another excuse, or a guest who has f
     == [:exposed(:trousers, :eyewitness)]
   expect quill.listen_to(bishop) == [:exposed(:trousers, :other_excuse(:wasp))]
   expect bishop.listen_to(aunt) == [:exposed(:trousers, :warning)]
-  expect [aunt, bishop, quill].all(mind => mind.opinion(:trousers).grudge == 3)
+  expect [aunt, bishop, quill].all(mind => mind.opinion(:trousers).grudge == 4)
 }
 
 test "a different excuse exposes nothing unless it was believed" {

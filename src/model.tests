@@ -23,6 +23,7 @@ pub data Person {
   guest: Guest,
   feelings: Map<Incident, Feeling> = Map.of(Incident.all, incident => (incident, Feeling {})),
   has_read: List<Sentence> = [],
+  finished: List<List<Sentence>> = [],  // The letters that have been read to the end.
   rumors: List<Accusation> = [],
   posted_on: List<Int> = [],
   reaction: Reaction? = none,
@@ -171,9 +172,22 @@ fn Person.find_out(edit self, incident: Incident, source: Source) {
   @feelings[incident] = Feeling { source, grudge }
 }
 
+// The positions of the letters from the first with an excuse for the incident, stopping before the
+// first that admits it, blames anyone for it or makes amends for it.
+fn Person.evasions(self, incident: Incident) -> List<Int> {
+  var counted = List<Int>()
+  for at, letter in @finished {
+    about_it = letter.filter(sentence => sentence.incident == incident)
+    if about_it.any(sentence => sentence.gesture is :admit | :blame(_) | :amends) { break }
+    if not about_it.is_empty() or not counted.is_empty() { counted.push(at) }
+  }
+
+  counted
+}
+
 fn Person.expose(edit self, incident: Incident) {
   was = @feelings[incident]
-  grudge = max(was.grudge + was.credit, @cost(incident)) + 1
+  grudge = max(was.grudge + was.credit, @cost(incident)) + 1 + @evasions(incident).size
   @feelings[incident] = Feeling { source: was.source, grudge, story: :exposed }
 }
 
@@ -202,7 +216,13 @@ fn Person.read_letter(edit self, letter: [Sentence]) {
     forgiven.retain(incident => @feelings[incident].grudge == 0)
   }
 
+  @finished.push(letter)
   for incident in Incident.all {
+    if @feelings[incident].story == :exposed and @evasions(incident).has(@finished.size - 1) {
+      @feelings[incident].grudge += 1
+      if letter.all(sentence => sentence.incident != incident) { omissions.push(incident) }
+    }
+
     is_mentioned = @has_read.any(sentence => sentence.incident == incident)
     if is_mentioned or @feelings[incident].grudge == 0 { continue }
     @feelings[incident].grudge += 1

@@ -17,8 +17,10 @@ pub type Opinion {
   pub readonly is_admitted: Bool = false,
   // What the believed excuse and the admission have taken off, which an exposure would give back.
   pub readonly credit: Int = 0,
+  // The omissions that an excuse has covered, which an exposure would add.
+  pub readonly spared: Int = 0,
 }
-  claim @grudge >= 0 and @credit >= 0
+  claim @grudge >= 0 and @credit >= 0 and @spared >= 0
   // An admission that didn't settle the incident was worth its full relief.
   claim if @is_admitted and @grudge > 0 { @credit >= 2 }
   // What isn't known isn't resented.
@@ -79,6 +81,8 @@ pub fn Opinion.bristle(edit self) {
   if @is_resented() { @grudge += 1 }
 }
 
+pub fn Opinion.spare_omission(edit self) { @spared += 1 }
+
 pub fn Opinion.accept_admission(edit self, relief: Points) {
   proved require @is_known()
 
@@ -93,13 +97,14 @@ pub fn Opinion.believe(edit self, excuse: Excuse, relief: Points) {
   @soften_on_trust(relief)
 }
 
-// The excuse and the admission are undone. The offense returns, a little worse than it was, and has
-// to be admitted afresh.
+// The excuse and the admission are undone. The offense returns, a little worse than it would have
+// been without them, and has to be admitted afresh.
 pub fn Opinion.expose(edit self, offense: Points) {
   proved require @is_resented() or @story is :believed(_)
 
   @story = :exposed
-  @grudge = max(@grudge + @credit, offense) + 1
+  @grudge = max(@grudge + @credit, offense) + 1 + @spared
   @credit = 0
+  @spared = 0
   @is_admitted = false
 }

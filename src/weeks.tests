@@ -96,7 +96,7 @@ test "a report counts that day's letter and meeting, and takes no notice of forg
 
 fn expect_same_mind(mind: Mind, person: Person) {
   for incident in Incident.all {
-    Opinion { source, grudge, story, is_admitted, credit } = mind.opinion(incident)
+    Opinion { source, grudge, story, is_admitted, credit, spared: _ } = mind.opinion(incident)
     expect Feeling { source, grudge, story, is_admitted, credit } == person.feelings[incident]
   }
 

@@ -96,6 +96,34 @@ test "a line with a word too many is refused for that word" {
   expect game.type_in([line]).starts_with(answer) and game == unchanged
 }
 
+// Types a line that has to change nothing, and returns the answer.
+fn Game.refuse(edit self, line: Str) -> Text {
+  unchanged = copy self
+  answer = @type_in([line])
+  expect self == unchanged
+  answer
+}
+
+test "a harmless line doesn't send, burn, wait or quit" {
+  var game = Game(7)
+  _ = game.type_in(["wait", "wait", "wait", "wait", "wait", "write duchess"])
+  (line, answer) = each(
+    ("next letter", "\"next\" is not in your"),
+    ("next", "\"next\" is not in your"),
+    ("the post", "with its verb first"),
+    ("post", "The correct form is: send"),
+    ("the wait", "with its verb first"),
+    ("a burn", "with its verb first"),
+    ("quit the letter", "The correct form is: quit"),
+    ("exit letter", "The correct form is: quit"),
+  )
+
+  expect game.refuse(line).contains(answer)
+  sent = game.type_in([each("post the letter", "post it", "I send it")])
+  expect sent.starts_with("Your Grace,") and sent.contains("your man has 1 trip left")
+  expect game.respond("sleep on it").starts_with("=== SUNDAY")
+}
+
 type Step =
   | act(Action)
   | begin(Guest)

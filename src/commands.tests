@@ -46,6 +46,59 @@ test "every sentence can be typed" (sentence: Sentence) {
   expect parse("{words} {sentence.incident.name}") == :add([sentence])
 }
 
+const small_words: List<Text> =
+  "i a an the my your to for and with on of about it make offer letter old miss".words()
+    .map(word => "{word}")
+
+// What the line does that can't be undone, if anything.
+fn final_action(line: Str) -> Action? {
+  command = parse(line) catch _ { return none }
+  :plain(action) = command else return none
+  if action is :send | :burn | :wait | :quit { action } else { none }
+}
+
+// The only ways to ask for those.
+fn asked_for(words: [Text]) -> Action? {
+  from_verb = if words.first() == "i" { words[1..] } else { words }
+  verb = try from_verb.first()
+  rest = from_verb[1..]
+  if not rest.all(word => small_words.has(word)) { return none }
+  match verb {
+    "send" => :send
+    "post" if rest.has("it") or rest.has("letter") => :send
+    "burn" => :burn
+    "wait" | "sleep" => :wait
+    "quit" | "exit" if rest.is_empty() => :quit
+    else => none
+  }
+}
+
+test "a line sends, burns, waits or quits just when it plainly asks to" {
+  set_time_limit(120s)
+  verb = each("send", "post", "burn", "wait", "sleep", "next", "quit", "exit", "read", "")
+  others = small_words + ["", "aunt", "bishop's", "hat", "send"]
+  for first in others {
+    for second in others {
+      for third in ["", "i", "it", "the"] {
+        for at in 0..=3 {
+          var words: List<Text> = [first, second, third]
+          words.insert(at, verb)
+          words.retain(word => not word.is_empty())
+          expect final_action(words.join(" ")) == asked_for(words)
+          expect final_action("{words.join(", ").upper_ascii()}.") == asked_for(words)
+        }
+      }
+    }
+  }
+}
+
+test "a command that loses nothing may still have small words around it" {
+  action = each(Action.all.filter(each_one => each_one is not :send | :burn | :wait | :quit))
+  for word in small_words {
+    expect parse("{word} {action.name} {word}") == :plain(action)
+  }
+}
+
 // The names that the first page gives, besides each guest's title and each incident's own.
 table other_titles(guest: Guest) -> List<Text> {
   :duchess => ["Her Grace", "the Duchess of Wexcombe"]

@@ -39,6 +39,7 @@ that she still misses one.
 15. Once given, that warning is never withdrawn. Every later morning before Sunday has it, and so do
     the notes and her sheet.
 16. The warning changes no letter, report or verdict.
+17. A line that's refused costs nothing, and leaves the day and my letter as they were.
 
 ## Other rules
 - Resentment is counted in points. An incident costs 2, or 4 with the guest who owned the thing. The
@@ -107,6 +108,10 @@ that she still misses one.
   of yours completes the six, the notes have it at once, even on Monday.
 - Your guineas are always given with the trips left and, from Monday to Friday, the price of the
   next enquiry. After the day's last trip you're only told to wait.
+- `confess` is another name for `admit`, `plead` for `excuse`, `post` for `send`, `sleep` for `wait`
+  and `exit` for `quit`. No other verb has one.
+- A line sends, burns, waits or quits only if its verb is the first word, or follows just "I".
+  `post` sends only if "it" or "letter" comes after it. `quit` and `exit` take no word after them.
 - A command may give an incident's owner, as in "Aunt Lavinia's pug". Any other possessive is
   refused, as in "send the Bishop's letter". If an unknown word stands between an owner and their
   incident, that's the word which the refusal quotes.

@@ -21,14 +21,14 @@ const filler: List<Text> = [
 ]
 
 table usual_word(word: Str) -> Str {
-  "confess"         => "admit"
-  "plead"           => "excuse"
-  "post"            => "send"
-  "next" or "sleep" => "wait"
-  "exit"            => "quit"
-  "lavinia"         => "aunt"
-  "thrupp"          => "colonel"
-  else              => word
+  "confess" => "admit"
+  "plead"   => "excuse"
+  "post"    => "send"
+  "sleep"   => "wait"
+  "exit"    => "quit"
+  "lavinia" => "aunt"
+  "thrupp"  => "colonel"
+  else      => word
 }
 
 // The names of several words that the game prints, and the word that each stands for.
@@ -61,26 +61,33 @@ fn first_word(phrase: Str) -> (Str, Str?) {
   (word.trim_end_chars("."), rest)
 }
 
-fn keywords(line: Str) -> List<Text> {
-  spelled = line.lower_ascii().words().list().join(" ")
+// Every word of the line, and a "," for each comma.
+fn words_in(line: Str) -> List<Text> {
+  spelled = line.lower_ascii().replace(",", " , ").words().list().join(" ")
+  var words = List<Text>(), unread: Str? = spelled
+  while unread is some(text) {
+    (word, rest) = first_word(text)
+    unread = rest
+    if not word.is_empty() { words.push(word) }
+  }
+
+  words
+}
+
+fn keywords(typed: [Text]) -> List<Text> {
   var words = List<Text>(), owner_at: Size? = none
-  for phrase in spelled.split(',') {
-    var unread: Str? = phrase
-    while unread is some(text) {
-      (typed, rest) = first_word(text)
-      unread = rest
-      if typed.is_empty() or filler.has(typed) { continue }
+  for spelling in typed {
+    if spelling == "," or filler.has(spelling) { continue }
 
-      word = usual_word(typed)
-      if owner_at is some(at) and is_known(word) {
-        if Incident.from_name(word) is not none { drop_owner(edit words, at, word) }
-        owner_at = none
-      } else if owner_at is none and (word.ends_with("'s") or word.ends_with("’s")) {
-        owner_at = words.size
-      }
-
-      words.push(word)
+    word = usual_word(spelling)
+    if owner_at is some(at) and is_known(word) {
+      if Incident.from_name(word) is not none { drop_owner(edit words, at, word) }
+      owner_at = none
+    } else if owner_at is none and (word.ends_with("'s") or word.ends_with("’s")) {
+      owner_at = words.size
     }
+
+    words.push(word)
   }
 
   words
@@ -137,11 +144,24 @@ fn topic_in(words: [Text], usage: Str) -> Topic {
   }
 }
 
+// What can't be undone has to be plainly asked for, as "the post" and "quit the letter" aren't.
+fn check_is_deliberate(action: Action, typed: [Text]) {
+  words = typed.filter(word => word != ",")
+  at = if words[0] == "i" { 1 } else { 0 }
+  if usual_word(words[at]) != action.name { fail Mistake.misplaced_word }
+
+  rest = words[at + 1..]
+  lacks_object = words[at] == "post" and not rest.any(word => word is "it" | "letter")
+  if lacks_object or (action == :quit and not rest.is_empty()) { fail Mistake.usage(action.name) }
+}
+
 pub fn parse(line: Str) -> Command {
-  words = keywords(line)
+  typed = words_in(line)
+  words = keywords(typed)
   verb = words.first() else return :plain(:help)
   if Action.from_name(verb) is some(action) {
     if words.size > 1 { fail Mistake.usage(verb) }
+    if action is :send | :burn | :wait | :quit { check_is_deliberate(action, typed) }
     return :plain(action)
   }
 

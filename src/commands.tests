@@ -246,7 +246,7 @@ test "a word is called unknown only if it was typed, and no command has it" {
     + Guest.all.map(guest => "{guest.name}")
     + Incident.all.map(incident => "{incident.name}")
     + Excuse.all.map(excuse => "{excuse.name}")
-    + "write admit confess excuse plead blame amends ask post next sleep exit lavinia thrupp".words()
+    + "write admit confess excuse plead blame amends ask post sleep exit lavinia thrupp".words()
       .map(word => "{word}")
   first = each(known + ["grovel"])
   for second in known + ["grovel", ""] {

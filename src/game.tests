@@ -124,6 +124,27 @@ test "a harmless line doesn't send, burn, wait or quit" {
   expect game.respond("sleep on it").starts_with("=== SUNDAY")
 }
 
+test "a line adds and prints just the sentences that are new" {
+  verb = each("admit", "plead a wasp for", "blame the Bishop for", "amends for")
+  var game = Game(7)
+  _ = game.type_in(["write colonel", "{verb} trifle"])
+  var twin = copy game
+  line = "{verb} {each("the trifle and the harp", "harp trifle harp")}"
+  expect game.respond(line) == twin.respond("{verb} harp") and game == twin
+  expect game.refuse(line) == "The letter says that already. "
+  expect game.refuse("{verb} trifle pug").starts_with("Nothing happened to any pug.")
+  expect game.refuse("{verb} trifle shawl pug").starts_with("Nothing happened to any pug.")
+}
+
+test "only new amends need more guineas" {
+  var game = Game(7)
+  _ = game.type_in(["write colonel", "admit trifle harp", "amends trousers train trifle"])
+  expect game.refuse("amends trifle shawl harp").contains("haven't the guineas")
+  expect game.respond("amends trifle harp")
+    == quoted(Sentence { incident: :harp, gesture: :amends }, :colonel)
+  expect game.type_in(["send"]).contains("You have 0 guineas")
+}
+
 type Step =
   | act(Action)
   | begin(Guest)

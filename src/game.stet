@@ -144,6 +144,11 @@ fn Game.begin(edit self, reader: Guest) -> Text {
 }
 
 fn Game.add(edit self, sentences: [Sentence]) -> Text {
+  // A player who is led to think that the letter has these sentences is right.
+  claim if succeeds or fails Hitch.said_already {
+    @draft is some(draft) and every sentence in sentences { draft.sentences.has(sentence) }
+  }
+
   edit draft = @draft else fail Hitch.no_draft
   if sentences.any(sentence => draft.sentences.has(sentence)) { fail Hitch.said_already }
   if @week.refusal(draft.reader, draft.sentences + sentences) is some(reason) { fail reason }

@@ -40,6 +40,8 @@ that she still misses one.
     the notes and her sheet.
 16. The warning changes no letter, report or verdict.
 17. A line that's refused costs nothing, and leaves the day and my letter as they were.
+18. Once a line that adds sentences is accepted, or is told that the letter says that already, the
+    letter has that sentence for every incident in the line.
 
 ## Other rules
 - Resentment is counted in points. An incident costs 2, or 4 with the guest who owned the thing. The
@@ -112,6 +114,9 @@ that she still misses one.
   and `exit` for `quit`. No other verb has one.
 - A line sends, burns, waits or quits only if its verb is the first word, or follows just "I".
   `post` sends only if "it" or "letter" comes after it. `quit` and `exit` take no word after them.
+- A line adds and prints the sentences that are new to the letter, and skips the others. It's told
+  "The letter says that already" only if none is new. Only the new ones need more guineas, and if
+  one is refused, none is added.
 - A command may give an incident's owner, as in "Aunt Lavinia's pug". Any other possessive is
   refused, as in "send the Bishop's letter". If an unknown word stands between an owner and their
   incident, that's the word which the refusal quotes.

@@ -150,10 +150,11 @@ fn Game.add(edit self, sentences: [Sentence]) -> Text {
   }
 
   edit draft = @draft else fail Hitch.no_draft
-  if sentences.any(sentence => draft.sentences.has(sentence)) { fail Hitch.said_already }
-  if @week.refusal(draft.reader, draft.sentences + sentences) is some(reason) { fail reason }
-  draft.sentences.extend(sentences)
-  sentences.map(sentence => quoted(sentence, draft.reader)).join("")
+  added = sentences.filter(sentence => not draft.sentences.has(sentence))
+  if added.is_empty() { fail Hitch.said_already }
+  if @week.refusal(draft.reader, draft.sentences + added) is some(reason) { fail reason }
+  draft.sentences.extend(added)
+  added.map(sentence => quoted(sentence, draft.reader)).join("")
 }
 
 fn quoted(sentence: Sentence, reader: Guest) -> Text {

@@ -47,7 +47,7 @@ test "a refusal says why, and changes nothing" {
     ("write aunt", "admit the hat and plead a wasp", "one command on each line"),
     ("write aunt", "undo", "blank already"),
     ("write aunt", "admit hat orchid", "Nothing happened to any orchid"),
-    ("write aunt;admit hat", "admit pug hat", "says that already"),
+    ("write aunt;admit hat pug", "admit pug hat", "says that already"),
     ("write aunt;admit hat", "wait", "still on the desk"),
     ("write aunt;admit hat", "write quill", "still on the desk"),
     ("write aunt;admit hat", "send the Bishop's letter", "The correct form is: send"),

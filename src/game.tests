@@ -145,6 +145,24 @@ test "only new amends need more guineas" {
   expect game.type_in(["send"]).contains("You have 0 guineas")
 }
 
+test "a guest's possessive isn't called unknown" {
+  var game = Game(7)
+  _ = game.respond("write colonel")
+  expect game.refuse("admit the Bishop's orchidd").starts_with("\"orchidd\" is not in your")
+  expect game.refuse("admit the Bishop's").starts_with("Name an owner only")
+  expect game.refuse("ask about the Bishop's").starts_with("The correct form is: ask about")
+}
+
+test "an enquiry may name Mossop, and end in a question mark" {
+  line = each("ask Mossop about the Duchess", "ask about duchess?", "ask Mossop about the Duchess?")
+  var game = Game(7), twin = Game(7)
+  expect game.respond(line) == twin.respond("ask about the Duchess") and game == twin
+  _ = game.respond("write colonel")
+  expect game.refuse("ask Mossop").starts_with("The correct form is: ask about")
+  expect game.refuse("ask about Mossop").starts_with("\"mossop\" is not in your")
+  expect game.refuse("send?").starts_with("\"send?\" is not in your")
+}
+
 type Step =
   | act(Action)
   | begin(Guest)

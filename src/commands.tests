@@ -103,7 +103,9 @@ test "a command that loses nothing may still have small words around it" {
 table other_titles(guest: Guest) -> List<Text> {
   :duchess => ["Her Grace", "the Duchess of Wexcombe"]
   :colonel => ["Colonel Thrupp", "Thrupp"]
-  else     => []
+  :aunt    => ["Aunt", "Lavinia"]
+  :quill   => ["Quill"]
+  :bishop  => []
 }
 
 table other_names(incident: Incident) -> List<Text> {
@@ -228,11 +230,7 @@ test "an unknown word between an owner and their incident is the one that's quot
 }
 
 test "a possessive that owns no incident is never ignored" {
-  command = each(
-    Action.all.map(action => "{action.name}")
-      + ["write aunt", "admit hat", "excuse hat wasp", "blame aunt hat", "amends hat", "ask aunt"]
-  )
-
+  command = each(terse_commands)
   _ = parse(command)
   owners =
     Guest.all.flat_map(titles) + Incident.all.map(incident => "the {incident.name}") + ["nobody"]
@@ -256,6 +254,80 @@ test "a word is called unknown only if it was typed, and no command has it" {
       continue
     }
   }
+}
+
+type Reading = taken(Command) | refused(Mistake)
+
+fn reading(line: Str) -> Reading {
+  :taken(parse(line) catch e { return :refused(e) })
+}
+
+fn word_called_unknown(line: Str) -> Text? {
+  if reading(line) is :refused(:unknown_word(word)) { word } else { none }
+}
+
+const all_possessives: List<Text> = Set.of(Incident.all.flat_map(possessives)).keys()
+
+// Each command, in as few words as it takes.
+const terse_commands: List<Text> = Action.all.map(action => "{action.name}")
+  + ["write aunt", "admit hat", "excuse hat wasp", "blame aunt hat", "amends hat", "ask aunt"]
+
+test "wherever a guest's possessive stands, only a misspelled word is called unknown" {
+  command = each(terse_commands).words().map(word => "{word}")
+  for whose in all_possessives + ["Bishop's Bishop's", "Her Grace's and Thrupp's,"] {
+    for at in 0..=command.size {
+      var words = copy command
+      words.insert(at, whose)
+      expect word_called_unknown(words.join(" ")) is none
+
+      // A command of one word, or a line that doesn't begin with its verb, is refused unread.
+      if command.size == 1 or at == 0 { continue }
+      for slip in 0..words.size {
+        if slip == at { continue }
+        var misspelled = copy words
+        misspelled[slip].add("x")
+        expect word_called_unknown(misspelled.join(" ")) == misspelled[slip]
+      }
+    }
+  }
+}
+
+test "a misspelled incident is the word that's quoted, after any name of its owner" {
+  incident = each(Incident.all.filter(each_one => each_one.owner is not none))
+  for whose in possessives(incident) {
+    for name in bare_names(incident) {
+      expect word_called_unknown("admit {whose} {name}x") == "{incident.name}x"
+    }
+  }
+}
+
+test "Mossop after the verb, and a question mark at the end, change no enquiry" {
+  verb = each("ask", "I ask", "ASK.", "offer to ask")
+  topics = Guest.all.flat_map(titles)
+    + Incident.all.flat_map(names_for)
+    + all_possessives
+    + ["", "wasp", "aunt, hat", "the butler", "Aunt Laviniaa", "Mossop"]
+  for rest in topics.map(topic => " about {topic}") + ["", " aunt", ", hat"] {
+    for servant in ["", " Mossop"] {
+      for ending in ["", "?", " ?", "? \t"] {
+        expect reading("{verb}{servant}{rest}{ending}") == reading("ask{rest}")
+      }
+    }
+  }
+}
+
+test "Mossop and a question mark are refused anywhere else" {
+  command = each(terse_commands + ["ask about the hat"]).words().map(word => "{word}")
+  is_enquiry = command[0] == "ask"
+  for at in 0..=command.size {
+    (head, tail) = (command[..at].join(" "), command[at..].join(" "))
+    expect (reading("{head} Mossop {tail}") is :taken(_)) == (is_enquiry and at == 1)
+    expect (reading("{head}? {tail}") is :taken(_)) == (is_enquiry and tail.is_empty())
+    expect parse("{head} Mossop Mossop {tail}") fails _
+  }
+
+  expect parse("ask aunt??") fails :unknown_word("aunt??")
+  expect parse("admit hat?") fails :unknown_word("hat?")
 }
 
 // Whole names, parts of them and nonsense, with what might be stuck to either end.

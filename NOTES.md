@@ -88,7 +88,8 @@ that she still misses one.
   blamed. The notes then show that guest as lost, but not what they know.
 - `ask` takes exactly one guest or one incident, by any name that works in a letter. An unknown
   word, or an incident that never happened, is refused as in a letter. Anything else gets the
-  correct form, even a second verb.
+  correct form, even a second verb or a possessive that's out of place. "Mossop" may come directly
+  after `ask`, and one question mark may end an enquiry. Both are refused anywhere else.
 - The week's first two enquiries are free, and each later one costs a guinea. One is refused on
   Saturday, if it was already made that day, or while a letter with sentences is on the desk. One
   that's accepted puts a blank sheet away. Waiting for a reply doesn't stop you asking.
@@ -120,6 +121,8 @@ that she still misses one.
 - A command may give an incident's owner, as in "Aunt Lavinia's pug". Any other possessive is
   refused, as in "send the Bishop's letter". If an unknown word stands between an owner and their
   incident, that's the word which the refusal quotes.
+- A guest's rightly spelled possessive is never called unknown, even where it's refused. In "the
+  Bishop's orchidd", it's "orchidd" that is quoted.
 - "Her Grace", "the Duchess of Wexcombe", "Colonel Thrupp", "Thrupp", "Aunt Lavinia", "marble bust",
   "regimental trifle", "Kashmir shawl" and "a hopeless love" work wherever the short name does. A
   piece of one, such as "Grace" or "marble hat", is refused, and so is a misspelled ending, as in

@@ -11,7 +11,7 @@ pub type Command = write(Guest) | add(List<Sentence>) | ask(Topic) | plain(Actio
 // The commands that are a single word.
 pub type Action = undo | read | send | burn | wait | story | guests | diary | notes | help | quit
 
-pub type Mistake = unknown_word(Text) | misplaced_word | usage(Text)
+pub type Mistake = unknown_word(Text) | misplaced_word | misplaced_owner | usage(Text)
 
 data Nouns { guests: List<Guest> = [], incidents: List<Incident> = [], excuses: List<Excuse> = [] }
 
@@ -44,27 +44,36 @@ const long_names: List<(Text, Text)> = [
 ]
 
 // Returns the first word, and what follows it. A long name has to be one word, or half of its
-// possessive would be left behind. A word that a refusal might quote is kept as it was typed.
-fn first_word(phrase: Str) -> (Str, Str?) {
+// possessive would be left behind. Of a misspelled one, the refusal quotes what was typed.
+fn first_word(phrase: Str) -> (Text, Str?) {
   text = phrase.trim_start_chars(".")
   for (name, short) in long_names {
     (stuck, rest) = (text.strip_prefix(name) else continue).cut(' ')
     ending = stuck.trim_end_chars(".")
-    if ending.is_empty() { return (short, rest) }
+    if ending is "" | "'s" | "’s" { return ("{short}{ending}", rest) }
 
     (_, some(last)) = text[..name.size + ending.size].cut_last(' ') else panic("it has a space")
-    if ending is not "'s" | "’s" { fail unexpected(last) }
-    return (last, rest)
+    fail unexpected(last)
   }
 
   (word, rest) = text.cut(' ')
   (word.trim_end_chars("."), rest)
 }
 
+fn is_filler(word: Str) -> Bool { word is "" | "," or filler.has(word) }
+
+// Only an enquiry may end in one.
+fn without_question_mark(spelled: Str) -> Str {
+  question = spelled.strip_suffix("?") else return spelled
+  words = question.words().map(word => word.trim_chars("."))
+  is_enquiry = words.first_where(word => not is_filler(word)) == "ask"
+  if is_enquiry and not question.ends_with("?") { question } else { spelled }
+}
+
 // Every word of the line, and a "," for each comma.
 fn words_in(line: Str) -> List<Text> {
   spelled = line.lower_ascii().replace(",", " , ").words().list().join(" ")
-  var words = List<Text>(), unread: Str? = spelled
+  var words = List<Text>(), unread: Str? = without_question_mark(spelled)
   while unread is some(text) {
     (word, rest) = first_word(text)
     unread = rest
@@ -75,31 +84,24 @@ fn words_in(line: Str) -> List<Text> {
 }
 
 fn keywords(typed: [Text]) -> List<Text> {
-  var words = List<Text>(), owner_at: Size? = none
-  for spelling in typed {
-    if spelling == "," or filler.has(spelling) { continue }
+  var words = List<Text>(), follows_owner = false
+  for at, word in typed {
+    if is_filler(word) { continue }
+    if word == "mossop" and words == ["ask"] and typed[at - 1] == "ask" { continue }
 
-    word = usual_word(spelling)
-    if owner_at is some(at) and is_known(word) {
-      if Incident.from_name(word) is not none { drop_owner(edit words, at, word) }
-      owner_at = none
-    } else if owner_at is none and (word.ends_with("'s") or word.ends_with("’s")) {
-      owner_at = words.size
-    }
-
-    words.push(word)
+    // An incident's owner, as in "the Colonel's trifle", adds nothing.
+    if follows_owner and Incident.from_name(word) is not none { _ = words.pop() }
+    follows_owner = possessor(word) is not none
+    words.push(usual_word(word))
   }
 
   words
 }
 
-// An incident's owner, as in "the Colonel's trifle", adds nothing. Any unknown words between the
-// two stay, to be refused. In "Kashmir best shawl", it's "best" that is at fault.
-fn drop_owner(edit words: List<Text>, at: Size, incident: Str) {
-  _ = words.remove(at)
-  if words.size - at >= 2 and long_names.any(((name, _)) => name == "{words[at]} {incident}") {
-    _ = words.remove(at)
-  }
+// The guest whose possessive this is.
+fn possessor(word: Str) -> Guest? {
+  name = word.strip_suffix("'s") else word.strip_suffix("’s")
+  Guest.from_name(usual_word(try name))
 }
 
 fn is_known(word: Str) -> Bool {
@@ -107,7 +109,7 @@ fn is_known(word: Str) -> Bool {
   is_noun = Guest.from_name(word) is not none
     or Incident.from_name(word) is not none
     or Excuse.from_name(word) is not none
-  is_verb or is_noun
+  is_verb or is_noun or possessor(word) is not none
 }
 
 // What's wrong with a word that has no meaning where it stands.
@@ -115,18 +117,34 @@ fn unexpected(word: Str) -> Mistake {
   if is_known(word) { :misplaced_word } else { :unknown_word(printf.replace_control_chars(word)) }
 }
 
+// Whether the word begins the long name of something of theirs, as "Kashmir" does.
+fn begins_thing_of(owner: Guest, word: Str) -> Bool {
+  long_names.any(((name, short)) => {
+    name.cut(' ').0 == word and Incident.from_name(short)?.owner == owner
+  })
+}
+
+// An owner who is still here is refused last, since a slip may have parted them from their
+// incident.
 fn nouns_in(words: [Text]) -> Nouns {
-  var nouns = Nouns {}
-  for word in words {
+  var nouns = Nouns {}, has_owner = false
+  for at, word in words {
     if Guest.from_name(word) is some(guest) {
       nouns.guests.push_unique(guest)
     } else if Incident.from_name(word) is some(incident) {
       nouns.incidents.push_unique(incident)
+    } else if possessor(word) is some(owner) {
+      has_owner = true
+
+      // In "Lavinia's Kashmir best shawl", it's "best" that is at fault.
+      [first, second, ..] = words[at + 1..] else continue
+      if begins_thing_of(owner, first) and not is_known(second) { fail unexpected(second) }
     } else {
       nouns.excuses.push_unique(Excuse.from_name(word) else fail unexpected(word))
     }
   }
 
+  if has_owner { fail Mistake.misplaced_owner }
   nouns
 }
 
@@ -136,7 +154,7 @@ fn about_each(incidents: [Incident], gesture: Gesture, usage: Str) -> Command {
 }
 
 fn topic_in(words: [Text], usage: Str) -> Topic {
-  nouns = nouns_in(words) catch :misplaced_word { fail Mistake.usage(usage) }
+  nouns = nouns_in(words) catch :misplaced_word | :misplaced_owner { fail Mistake.usage(usage) }
   match (nouns.guests[..], nouns.incidents[..], nouns.excuses[..]) {
     ([guest], [], []) => :guest(guest)
     ([], [incident], []) => :incident(incident)

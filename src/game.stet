@@ -258,6 +258,7 @@ fn mistake_text(mistake: Mistake) -> Text {
     :unknown_word(word) =>
       "\"{word}\" is not in your Complete Letter-Writer. Type \"help\" for what is."
     :misplaced_word => "Give one command on each line, with its verb first. \"help\" lists them."
+    :misplaced_owner => "Name an owner only just before a thing of theirs, or leave the owner out."
     :usage(usage) => "The correct form is: {usage}"
   }
 }

@@ -150,6 +150,7 @@ test "a guest's possessive isn't called unknown" {
   _ = game.respond("write colonel")
   expect game.refuse("admit the Bishop's orchidd").starts_with("\"orchidd\" is not in your")
   expect game.refuse("admit the Bishop's").starts_with("Name an owner only")
+  expect game.refuse("admit the Bishop's trifle").starts_with("Name an owner only")
   expect game.refuse("ask about the Bishop's").starts_with("The correct form is: ask about")
 }
 
@@ -161,6 +162,38 @@ test "an enquiry may name Mossop, and end in a question mark" {
   expect game.refuse("ask Mossop").starts_with("The correct form is: ask about")
   expect game.refuse("ask about Mossop").starts_with("\"mossop\" is not in your")
   expect game.refuse("send?").starts_with("\"send?\" is not in your")
+}
+
+test "a possessive that isn't the incident's owner is refused" {
+  var game = Game(7)
+  _ = game.respond("write colonel")
+  _ = game.refuse(
+    each(
+      "ask about the Duchess's orchid",
+      "ask about the Duchess's and the train",
+      "admit the harp's and the trifle",
+      "admit the Bishop's trifle",
+      "admit the butler's harp",
+      "admit Grace's train",
+      "admit Laviniaa's shawl",
+      "admit the Duchess's trousers",
+    )
+  )
+}
+
+test "an incident's owner may be given" {
+  (long, short) = each(
+    ("my trousers", "trousers"),
+    ("Her Grace's train", "train"),
+    ("Thrupp's trifle and harp", "trifle harp"),
+    ("Lavinia's shawl", "shawl"),
+    ("the Bishop's old orchid", "orchid"),
+  )
+
+  var game = Game(7), twin = Game(7)
+  answer = game.type_in(["write colonel", "admit {long}"])
+  expect answer.starts_with("  \"") and answer == twin.type_in(["write colonel", "admit {short}"])
+  expect game == twin
 }
 
 type Step =

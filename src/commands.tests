@@ -292,6 +292,31 @@ test "wherever a guest's possessive stands, only a misspelled word is called unk
   }
 }
 
+test "a possessive is taken just if it names the owner of the incident that follows" {
+  set_time_limit(120s)
+  verb = each("admit", "plead love for", "blame Quill for", "amends for", "admit hat and", "ask")
+  strangers = Incident.all.flat_map(bare_names)
+    + ["butler", "Grace", "Wexcombe", "Miss", "Laviniaa", "Mossop", "wasp", "Bishop's", ""]
+  for whose in all_possessives + strangers.flat_map(name => ["{name}'s", "{name}’s"]) {
+    for incident in Incident.all {
+      for name in bare_names(incident) {
+        for gap in [" ", " old ", " the "] {
+          line = "{verb} {whose}{gap}{name}"
+          if possessives(incident).has(whose) {
+            expect parse(line) == parse("{verb} {name}")
+          } else {
+            expect parse(line) fails _
+          }
+        }
+
+        for gap in [" and ", " and the ", " old and ", ",", ", the ", " old, "] {
+          expect parse("{verb} {whose}{gap}{name}") fails _
+        }
+      }
+    }
+  }
+}
+
 test "a misspelled incident is the word that's quoted, after any name of its owner" {
   incident = each(Incident.all.filter(each_one => each_one.owner is not none))
   for whose in possessives(incident) {

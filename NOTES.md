@@ -118,8 +118,9 @@ that she still misses one.
 - A line adds and prints the sentences that are new to the letter, and skips the others. It's told
   "The letter says that already" only if none is new. Only the new ones need more guineas, and if
   one is refused, none is added.
-- A command may give an incident's owner, as in "Aunt Lavinia's pug". Any other possessive is
-  refused, as in "send the Bishop's letter". If an unknown word stands between an owner and their
+- A command may give an incident's owner before it, by any name that works, as in "Aunt Lavinia's
+  pug", with no "and" or comma between. Any other possessive is refused, as in "send the Bishop's
+  letter", and so is any before the trousers. If an unknown word stands between an owner and their
   incident, that's the word which the refusal quotes.
 - A guest's rightly spelled possessive is never called unknown, even where it's refused. In "the
   Bishop's orchidd", it's "orchidd" that is quoted.

@@ -84,14 +84,15 @@ fn words_in(line: Str) -> List<Text> {
 }
 
 fn keywords(typed: [Text]) -> List<Text> {
-  var words = List<Text>(), follows_owner = false
+  var words = List<Text>(), owner: Guest? = none
   for at, word in typed {
+    if word is "and" | "," { owner = none }
     if is_filler(word) { continue }
     if word == "mossop" and words == ["ask"] and typed[at - 1] == "ask" { continue }
 
     // An incident's owner, as in "the Colonel's trifle", adds nothing.
-    if follows_owner and Incident.from_name(word) is not none { _ = words.pop() }
-    follows_owner = possessor(word) is not none
+    if owner is not none and Incident.from_name(word)?.owner == owner { _ = words.pop() }
+    owner = possessor(word)
     words.push(usual_word(word))
   }
 

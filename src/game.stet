@@ -95,6 +95,9 @@ pub fn Game.respond(edit self, line: Str) -> Text {
 }
 
 fn Game.obey(edit self, command: Command) -> Text {
+  // A command that's refused costs nothing, and leaves the day and the letter as they were.
+  claim if fails { identical(self, old self) }
+
   match command {
     :write(reader) => @begin(reader)
     :add(sentences) => @add(sentences)
@@ -187,6 +190,8 @@ fn Game.ask(edit self, topic: Topic) -> Text {
 }
 
 fn Game.wait(edit self) -> Text {
+  claim if fails { identical(self, old self) }
+
   @check_desk_is_clear()
   @draft = none
   Morning { post, reports } = @week.next_day()

@@ -44,6 +44,17 @@ expect_text 'Your man runs round with it'
 } | "$PROGRAM" > out
 [ "$(grep -c '^Mossop, on the trousers:' out)" -eq 1 ] || { echo 'expected one report'; exit 1; }
 
+# A million possessives before a slip, and a million small words before what's to be posted.
+{
+  printf 'write aunt\nadmit'
+  yes " Bishop's" | head -n 1000000 | tr -d '\n'
+  printf ' orchidd\npost'
+  yes ' the' | head -n 1000000 | tr -d '\n'
+  echo ' letter'
+} | "$PROGRAM" > out
+expect_text '"orchidd" is not in your'
+expect_text 'Your man runs round with it'
+
 # The warning, on 10,000 pages of notes and as many sheets, after Tuesday's own.
 {
   printf 'ask duchess\nwait\n'

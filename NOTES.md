@@ -1,13 +1,5 @@
 # Notes
 
-## Open question
-Should I be warned when the Duchess knows of all six, but nothing has shown me that she does? The
-ticket for the warning asks for it whenever she knows, but that would break rule 13, which it
-doesn't name. So the warning waits until I've been shown each of the six. On evening 2 she knows by
-Tuesday. If I asked about her on Monday I'm warned then, and if I only wait I never am. To warn
-regardless, rule 13 would need an exception, and a morning without the warning would then tell me
-that she still misses one.
-
 ## Rules that must always hold
 1. A guest resents only what they witnessed, were told by a guest who knew, or read in my letters.
 2. An incident that a guest has fully forgiven stays forgiven, unless the excuse that I gave that

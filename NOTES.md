@@ -1,5 +1,13 @@
 # Notes
 
+## Open question
+Should rule 8 also cover excuses that I sent to other guests? It's taken to compare just the letters
+to the guest who caught me out. An excuse to someone else can start gossip that spares that guest
+the shock of reading of the incident, as any sentence can. On evening 7, plead a wasp for the trifle
+to the Duchess on Monday. On Tuesday, plead a wasp and a fever for it to Miss Quill, and admit it.
+She resents it by 1. Without her own excuses she forgives it, but without the Duchess's too she
+resents it by 5. To cover that, an exposure would have to cost more than it does below.
+
 ## Rules that must always hold
 1. A guest resents only what they witnessed, were told by a guest who knew, or read in my letters.
 2. An incident that a guest has fully forgiven stays forgiven, unless the excuse that I gave that
@@ -81,7 +89,8 @@
 - `ask` takes exactly one guest or one incident, by any name that works in a letter. An unknown
   word, or an incident that never happened, is refused as in a letter. Anything else gets the
   correct form, even a second verb or a possessive that's out of place. "Mossop" may come directly
-  after `ask`, and one question mark may end an enquiry. Both are refused anywhere else.
+  after `ask`, and one question mark may end an enquiry. Both are refused anywhere else. An unknown
+  word is quoted without the question mark that ends its enquiry.
 - The week's first two enquiries are free, and each later one costs a guinea. One is refused on
   Saturday, if it was already made that day, or while a letter with sentences is on the desk. One
   that's accepted puts a blank sheet away. Waiting for a reply doesn't stop you asking.

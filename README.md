@@ -69,6 +69,10 @@ rules inside the game. Reading what you type, and all that's printed, are only t
   left, you can't pay, it names an incident that never happened, you're waiting for that reader's
   reply, or you've made that enquiry already today. A refusal changes nothing. That you must first
   send or burn an unfinished letter is only tested.
+- Once sentences are accepted, or you're told that the letter says that already, the letter has each
+  of them. Finding them all in your line, and adding none twice, are only tested.
+- A command that's understood and then refused changes nothing in the game. That the same goes for a
+  line that isn't understood is only tested.
 
 The claims are in src/evening.stet, src/weeks.stet, src/minds.stet, src/opinions.stet,
 src/verdicts.stet, src/notebook.stet and src/game.stet.
@@ -91,7 +95,8 @@ src/verdicts.stet, src/notebook.stet and src/game.stet.
   Sunday or on another guest's sheet. It changes no letter, report or verdict.
 - What you remember of the evening is true, on all 100,000 evenings that a new game draws from.
 - Reading commands, with every name that they take. A word that's quoted as unknown is one that you
-  typed, and no sequence of commands crashes the game.
+  typed, and is never a guest's possessive. Only an incident's owner passes as its owner. A line
+  sends, burns, waits or quits only if it plainly asks to. No sequence of commands crashes the game.
 - The balance, over evenings 0 to 199. A simple but thoughtful player, who has only the printed text
   to go on, wins 77 of them and meets every ending. That rises to 134 if they first spend Monday
   asking about the Duchess and the Colonel, and then admit just what each knows, with amends for the
@@ -108,8 +113,8 @@ of evenings 0 to 199, against 77 for the thoughtful player who never asks. It's 
 test/recipes.stet, and the tests play it.
 
 slow/search.stet found it by simulated annealing, starting from an earlier recipe that wins 63. Its
-runs on today's rules have tried 1.6 million weeks, counting repeats, and those that started from
-nothing reached at most 13:
+runs on today's rules have tried 400,000 weeks, counting repeats, and those that started from
+nothing reached at most 7:
 
     stet build slow/search.stet -o tmp/search
     tmp/search --steps 100000    # about five minutes

@@ -6,7 +6,7 @@ import ./guests { Guest }
 import ./incidents { Incident }
 import ./letters { Excuse, Gesture, Sentence }
 
-pub type Command = write(Guest) | add(List<Sentence>) | ask(Topic) | plain(Action)
+pub type Command = write(Guest) | add(List<Sentence>) | ask(Topic) | act(Action)
 
 // The commands that are a single word.
 pub type Action = undo | read | send | burn | wait | story | guests | diary | notes | help | quit
@@ -177,11 +177,11 @@ fn check_is_deliberate(action: Action, typed: [Text]) {
 pub fn parse(line: Str) -> Command {
   typed = words_in(line)
   words = keywords(typed)
-  verb = words.first() else return :plain(:help)
+  verb = words.first() else return :act(:help)
   if Action.from_name(verb) is some(action) {
     if words.size > 1 { fail Mistake.usage(verb) }
     if action is :send | :burn | :wait | :quit { check_is_deliberate(action, typed) }
-    return :plain(action)
+    return :act(action)
   }
 
   usage = usage_of(verb) else fail unexpected(verb)

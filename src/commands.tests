@@ -10,7 +10,7 @@ test "commands may be terse, or in something like English" {
   expect parse("blame Miss Quill for the Colonel's trifle")
     == :add(letter_of([(:trifle, :blame(:quill))]))
   expect parse("offer amends for the harp") == :add(letter_of([(:harp, :amends)]))
-  expect parse("post the letter") == :plain(:send)
+  expect parse("post the letter") == :act(:send)
 }
 
 test "Aunt Lavinia's shawl is a shawl, and not Aunt Lavinia" {
@@ -53,7 +53,7 @@ const small_words: List<Text> =
 // What the line does that can't be undone, if anything.
 fn final_action(line: Str) -> Action? {
   command = parse(line) catch _ { return none }
-  :plain(action) = command else return none
+  :act(action) = command else return none
   if action is :send | :burn | :wait | :quit { action } else { none }
 }
 
@@ -94,9 +94,7 @@ test "a line sends, burns, waits or quits just when it plainly asks to" {
 
 test "a command that loses nothing may still have small words around it" {
   action = each(Action.all.filter(each_one => each_one is not :send | :burn | :wait | :quit))
-  for word in small_words {
-    expect parse("{word} {action.name} {word}") == :plain(action)
-  }
+  for word in small_words { expect parse("{word} {action.name} {word}") == :act(action) }
 }
 
 // The names that the first page gives, besides each guest's title and each incident's own.

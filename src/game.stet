@@ -102,23 +102,23 @@ fn Game.obey(edit self, command: Command) -> Text {
     :write(reader) => @begin(reader)
     :add(sentences) => @add(sentences)
     :ask(topic) => @ask(topic)
-    :plain(:undo) => @undo()
-    :plain(:read) => {
+    :act(:undo) => @undo()
+    :act(:read) => {
       draft = @draft else fail Hitch.no_draft
       letters.letter_text(draft.sentences, draft.reader)
     }
-    :plain(:send) => @send()
-    :plain(:burn) => {
+    :act(:send) => @send()
+    :act(:burn) => {
       _ = @draft.take() else fail Hitch.no_draft
       "It burns beautifully.\n"
     }
-    :plain(:wait) => @wait()
-    :plain(:story) => briefing.disaster(@week.evening)
-    :plain(:guests) => briefing.company()
-    :plain(:diary) => briefing.diary(@week)
-    :plain(:notes) => @notebook.page(@week.evening.chain)
-    :plain(:help) => briefing.help()
-    :plain(:quit) => {
+    :act(:wait) => @wait()
+    :act(:story) => briefing.disaster(@week.evening)
+    :act(:guests) => briefing.company()
+    :act(:diary) => briefing.diary(@week)
+    :act(:notes) => @notebook.page(@week.evening.chain)
+    :act(:help) => briefing.help()
+    :act(:quit) => {
       @has_quit = true
       "You lay down your pen, and look up the boats to Boulogne.\n"
     }

@@ -306,23 +306,23 @@ fn Game.send_letter(edit self, letter: Letter) -> List<Sentence>? {
 }
 
 // Types a day's enquiries. The game has to take just those that the model does.
-fn Game.make_enquiries(edit self, edit plain: Model, day: Day) {
+fn Game.make_enquiries(edit self, edit model: Model, day: Day) {
   for topic in busy_topics(@seed, day) {
-    is_free = plain.is_asking_free()
-    is_taken = plain.ask(topic) is none
+    is_free = model.is_asking_free()
+    is_taken = model.ask(topic) is none
     answer = @respond("ask about {printed.name_of(topic)}")
     expect answer.starts_with("Mossop takes") == is_taken
     expect answer.contains("a guinea for beer") == (is_taken and not is_free)
-    if is_taken { expect_means(answer, plain) }
+    if is_taken { expect_means(answer, model) }
   }
 }
 
-fn expect_means(page: Str, plain: Model) {
-  expect page.contains("You have {plain.purse()} guinea") == (plain.trips_left() > 0)
-  if plain.trips_left() == 0 { return }
-  expect page.contains("your man has {plain.trips_left()} trip")
-  price = if plain.is_asking_free() { "is free" } else { "costs a guinea" }
-  expect page.ends_with(if plain.day == 5 { "left today.\n" } else { "next enquiry {price}.\n" })
+fn expect_means(page: Str, model: Model) {
+  expect page.contains("You have {model.purse()} guinea") == (model.trips_left() > 0)
+  if model.trips_left() == 0 { return }
+  expect page.contains("your man has {model.trips_left()} trip")
+  price = if model.is_asking_free() { "is free" } else { "costs a guinea" }
+  expect page.ends_with(if model.day == 5 { "left today.\n" } else { "next enquiry {price}.\n" })
 }
 
 // A letter that was sent, and how the model says that its reader felt on finishing it.
@@ -376,10 +376,10 @@ fn expect_news(received: Received, delivery: Delivery, mood: Mood) {
   expect last is some(closing) and says(closing, sender, farewell(mood))
 }
 
-fn expect_verdict(sunday: Str, plain: Model) {
+fn expect_verdict(sunday: Str, model: Model) {
   text = sunday.words().list().join(" ")
-  expect printed.ending_in(sunday) == plain.ending()
-  for person in plain.people {
+  expect printed.ending_in(sunday) == model.ending()
+  for person in model.people {
     expect says(text, person.guest, :invitation) == person.invites()
     expect says(text, person.guest, :rejection) != person.invites()
   }
@@ -387,31 +387,31 @@ fn expect_verdict(sunday: Str, plain: Model) {
 
 // Types a week into the game, and checks all that "wait" prints against the model.
 fn check_transcript(take game: Game, recipe: [Letter], does_ask: Bool = false) -> Ending {
-  var plain = Model(game.week.evening, game.week.diary)
+  var model = Model(game.week.evening, game.week.diary)
   var unanswered = Map<Guest, Sent>(), morning = ""
   for day in 0..6 {
-    if does_ask { game.make_enquiries(edit plain, day) }
+    if does_ask { game.make_enquiries(edit model, day) }
     for letter in recipe.filter(each_one => each_one.day == day) {
       sentences = game.send_letter(letter)
-      expect (plain.post(letter.reader, sentences else []) is none) == (sentences is not none)
+      expect (model.post(letter.reader, sentences else []) is none) == (sentences is not none)
       if sentences is some(taken) {
         expect not unanswered.has(letter.reader)
         unanswered[letter.reader] = Sent {
           sentences: taken,
-          reader: plain.people[Int(letter.reader)],
+          reader: model.people[Int(letter.reader)],
         }
       }
     }
 
     morning = game.respond("wait")
     post = printed.post_in(morning)
-    deliveries = plain.next_day()
+    deliveries = model.next_day()
     expect post.map(received => received.sender) == deliveries.map(delivery => delivery.sender)
-    expect printed.reports_in(morning, day + 1) == plain.reports.filter(report => report.day > day)
-    if day < 5 { expect_means(morning, plain) }
+    expect printed.reports_in(morning, day + 1) == model.reports.filter(report => report.day > day)
+    if day < 5 { expect_means(morning, model) }
     for index, received in post {
       sender = received.sender
-      expect_news(received, deliveries[index], plain.people[Int(sender)].mood())
+      expect_news(received, deliveries[index], model.people[Int(sender)].mood())
       if unanswered.swap_remove(sender) is some(sent) {
         expect_reply(received, sent)
       } else {
@@ -421,8 +421,8 @@ fn check_transcript(take game: Game, recipe: [Letter], does_ask: Bool = false) -
   }
 
   expect unanswered.is_empty() and game.is_finished()
-  expect_verdict(morning, plain)
-  plain.ending()
+  expect_verdict(morning, model)
+  model.ending()
 }
 
 test "each letter's one reply is printed, and answers every admission" (
@@ -507,9 +507,9 @@ fn Jottings.cell(self, guest: Guest, incident: Incident) -> Text {
   @cells.get((guest, incident)) else "?"
 }
 
-fn Jottings.next_day(edit self, edit plain: Model) {
-  for delivery in plain.next_day() {
-    person = plain.people[Int(delivery.sender)]
+fn Jottings.next_day(edit self, edit model: Model) {
+  for delivery in model.next_day() {
+    person = model.people[Int(delivery.sender)]
     @heard[person.guest] = person
     if delivery.reaction is not none { @replied.add(person.guest) }
     if not @replied.has(person.guest) { continue }
@@ -518,7 +518,7 @@ fn Jottings.next_day(edit self, edit plain: Model) {
     }
   }
 
-  for report in plain.reports.filter(each_one => each_one.day == plain.day) {
+  for report in model.reports.filter(each_one => each_one.day == model.day) {
     @reports.push(Report {
       ..report,
       findings: report.findings.sorted_by(finding => Int(finding.knowledge)),
@@ -566,17 +566,17 @@ fn Game.expect_notes(edit self, jottings: Jottings) {
 }
 
 fn check_notes(seed: Int, recipe: [Letter], does_ask: Bool = false) {
-  var game = Game(seed), plain = Model(game.week.evening, game.week.diary), jottings = Jottings {}
+  var game = Game(seed), model = Model(game.week.evening, game.week.diary), jottings = Jottings {}
   for day in 0..6 {
-    if does_ask { game.make_enquiries(edit plain, day) }
+    if does_ask { game.make_enquiries(edit model, day) }
     game.expect_notes(jottings)
     for letter in recipe.filter(each_one => each_one.day == day) {
-      if game.send_letter(letter) is some(taken) { _ = plain.post(letter.reader, taken) }
+      if game.send_letter(letter) is some(taken) { _ = model.post(letter.reader, taken) }
       game.expect_notes(jottings)
     }
 
     _ = game.respond("wait")
-    jottings.next_day(edit plain)
+    jottings.next_day(edit model)
   }
 }
 
@@ -1023,11 +1023,11 @@ test "five aren't enough for the warning" {
   for line in ["wait", "wait", "wait", "notes"] { expect not warns(game.respond(line)) }
   sheet = game.respond("write duchess")
   expect sheet.starts_with("You take a fresh sheet") and not warns(sheet)
-  expect game.mornings_warned() == "" and game.duchess_knows() == 5
+  expect game.mornings_warned() == "" and game.count_known_to_duchess() == 5
 }
 
 // How many incidents she really knows of.
-fn Game.duchess_knows(self) -> Int {
+fn Game.count_known_to_duchess(self) -> Int {
   Incident.all.count(incident => @week.opinion(:duchess, incident).is_known())
 }
 
@@ -1051,7 +1051,7 @@ test "there's no warning for losing the Duchess by blame" {
 test "the warning doesn't give away gossip that the player hasn't heard of" {
   var game = Game(2)
   for line in ["wait", "notes", "write duchess"] { expect not warns(game.respond(line)) }
-  expect game.duchess_knows() == 6
+  expect game.count_known_to_duchess() == 6
   expect not warns(game.respond("wait"))
   game.expect_asked(["duchess"])
   expect game.mornings_warned() == "Thursday Friday Saturday"
@@ -1113,22 +1113,22 @@ test "a report on the sixth incident counts" {
 // Types a week, and keeps by hand what its pages and letters have shown that the Duchess knows of.
 // The warning has to come just when that's all six. Returns whether it did.
 fn check_warnings(seed: Int, recipe: [Letter], does_ask: Bool) -> Bool {
-  var game = Game(seed), plain = Model(game.week.evening, game.week.diary)
-  chain = copy plain.evening.chain
+  var game = Game(seed), model = Model(game.week.evening, game.week.diary)
+  chain = copy model.evening.chain
   opening = game.opening().words().list().join(" ")
   var shown = Set.of(chain.filter(incident => opening.contains("lorgnette at the {incident.name}")))
   for day in 0..6 {
-    if does_ask { game.make_enquiries(edit plain, day) }
-    game.expect_warnings(shown, plain)
+    if does_ask { game.make_enquiries(edit model, day) }
+    game.expect_warnings(shown, model)
     for letter in recipe.filter(each_one => each_one.day == day) {
       taken = game.send_letter(letter) else continue
-      _ = plain.post(letter.reader, taken)
+      _ = model.post(letter.reader, taken)
       if letter.reader == :duchess { shown.extend(taken.map(sentence => sentence.incident)) }
-      game.expect_warnings(shown, plain)
+      game.expect_warnings(shown, model)
     }
 
     morning = game.respond("wait")
-    _ = plain.next_day()
+    _ = model.next_day()
     if day < 5 {
       shown.extend(
         chain.filter(incident => printed.tells_duchess_knows(morning, day + 1, incident))
@@ -1143,9 +1143,9 @@ fn check_warnings(seed: Int, recipe: [Letter], does_ask: Bool) -> Bool {
   shown.size == 6
 }
 
-fn Game.expect_warnings(edit self, shown: Set<Incident>, plain: Model) {
+fn Game.expect_warnings(edit self, shown: Set<Incident>, model: Model) {
   expect @notebook.known_to_duchess == shown
-  for incident in shown { expect plain.people[0].feelings[incident].source is not none }
+  for incident in shown { expect model.people[0].feelings[incident].source is not none }
   expect warns(@respond("notes")) == (shown.size == 6)
   for guest in Guest.all {
     sheet = @respond("write {guest.name}")

@@ -104,41 +104,41 @@ fn expect_same_mind(mind: Mind, person: Person) {
   expect verdicts.mood(mind) == person.mood()
 }
 
-fn expect_same_week(week: Week, plain: Model) {
-  expect week.day == plain.day and week.purse == plain.purse()
-  expect week.trips_left() == plain.trips_left()
-  for person in plain.people { expect_same_mind(week.mind(person.guest), person) }
+fn expect_same_week(week: Week, model: Model) {
+  expect week.day == model.day and week.purse == model.purse()
+  expect week.trips_left() == model.trips_left()
+  for person in model.people { expect_same_mind(week.mind(person.guest), person) }
 }
 
-fn ask_both(edit week: Week, edit plain: Model, topic: Topic) {
+fn ask_both(edit week: Week, edit model: Model, topic: Topic) {
   var refusal: Refusal? = none
   week.ask(topic) catch reason { refusal = reason }
-  expect refusal == plain.ask(topic)
-  expect_same_week(week, plain)
+  expect refusal == model.ask(topic)
+  expect_same_week(week, model)
 }
 
 // Plays the week in the game and in the model, comparing them at each step. Returns all the post.
 fn play_both(seed: Int, recipe: [Letter], does_ask: Bool = false) -> List<Delivery> {
   var week = Week.of_seed(seed)
-  var plain = Model(week.evening, week.diary)
+  var model = Model(week.evening, week.diary)
   var all_post = List<Delivery>()
-  expect_same_week(week, plain)
+  expect_same_week(week, model)
   for day in 0..6 {
     if does_ask {
-      for topic in busy_topics(seed, day) { ask_both(edit week, edit plain, topic) }
+      for topic in busy_topics(seed, day) { ask_both(edit week, edit model, topic) }
     }
 
     for letter in recipe.filter(each_one => each_one.day == day) {
       sentences = letter.worded_for(week.evening.chain)
-      refusal = plain.post(letter.reader, sentences)
+      refusal = model.post(letter.reader, sentences)
       expect week.refusal(letter.reader, sentences) == refusal
       week.post(letter.reader, sentences) catch reason { expect refusal == reason }
-      expect_same_week(week, plain)
+      expect_same_week(week, model)
     }
 
     Morning { post, reports } = week.next_day()
-    deliveries = plain.next_day()
-    expect reports == plain.reports.filter(report => report.day == plain.day)
+    deliveries = model.next_day()
+    expect reports == model.reports.filter(report => report.day == model.day)
     expect deliveries == post.map(mail => {
       Delivery {
         sender: mail.mind.guest,
@@ -148,14 +148,14 @@ fn play_both(seed: Int, recipe: [Letter], does_ask: Bool = false) -> List<Delive
     })
 
     for mail in post {
-      expect_same_mind(mail.mind, plain.people[Int(mail.mind.guest)])
+      expect_same_mind(mail.mind, model.people[Int(mail.mind.guest)])
     }
 
-    expect_same_week(week, plain)
+    expect_same_week(week, model)
     all_post.append(deliveries)
   }
 
-  expect week.is_over() and verdicts.ending(week) == plain.ending()
+  expect week.is_over() and verdicts.ending(week) == model.ending()
   all_post
 }
 

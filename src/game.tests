@@ -7,34 +7,33 @@ import ./fixtures { busy_topics, busy_week, week_where }
 import ./incidents { Incident }
 import ./letters { Excuse }
 import ./model { Delivery, Feeling, Model, Person }
-import ./printed { Received, answers_confession, line_for, names, says }
+import ./printed { Received, answers_confession, comes_before, line_for, names, says }
+import ./typing { column, expect_asked, refuse, spend_day, type_in }
 import ./verdicts { Ending, Mood }
 import ./voices { Cue }
 import /test/recipes { Letter, Slot }
 
-fn quiet_game() -> Game { Game { seed: 0, week: week_where([], :aunt, :quill) } }
+// Other modules' tests need these to reach a game's private fields.
+pub fn week_of(game: Game) -> read Week { game.week }
+pub fn game_of(take week: Week) -> Game { Game { seed: 0, week } }
 
-// Types each line, and returns the answer to the last.
-fn Game.type_in(edit self, lines: [Text]) -> Text {
-  var answer = ""
-  for line in lines { answer = @respond(line) }
-  answer.replace("\n", " ")
-}
+// Nobody noticed anything.
+pub fn quiet_game() -> Game { game_of(week_where([], :aunt, :quill)) }
 
 test "a letter is composed, corrected, sent and answered" {
   var game = quiet_game()
-  draft = game.type_in(["write colonel", "admit hat trifle", "amends hat", "undo", "read"])
+  draft = type_in(edit game, ["write colonel", "admit hat trifle", "amends hat", "undo", "read"])
   expect draft.contains("on my foot. I freely confess that I sat in your trifle.  Your wretched")
-  expect game.type_in(["send"])
+  expect type_in(edit game, ["send"])
     .contains("on Tuesday. You have 4 guineas, and your man has 1 trip left today.")
-  morning = game.type_in(["wait"])
+  morning = type_in(edit game, ["wait"])
   expect morning.starts_with("=== TUESDAY")
     and morning.contains("about my trifle? First I've heard")
 }
 
 test "a burned letter costs nothing" {
   var game = quiet_game()
-  _ = game.type_in(["write aunt", "amends hat pug", "burn"])
+  _ = type_in(edit game, ["write aunt", "amends hat pug", "burn"])
   expect game == quiet_game()
 }
 
@@ -64,23 +63,26 @@ test "a refusal says why, and changes nothing" {
   )
 
   var game = quiet_game()
-  _ = game.type_in(before.split(';').map(step => "{step}"))
-  unchanged = copy game
-  expect game.type_in([line]).contains(answer)
-  expect game == unchanged
+  _ = type_in(edit game, before.split(';').map(step => "{step}"))
+  expect refuse(edit game, line).contains(answer)
 }
 
-test "a name as the game prints it adds the same sentence as the short one" {
+test "a name as the game prints it, or with its owner, adds the same sentence as the short one" {
   (long, short) = each(
     ("admit Her Grace's train", "admit train"),
     ("admit Aunt Lavinia's Kashmir shawl", "admit shawl"),
     ("plead a hopeless love for the harp", "plead love harp"),
     ("blame Colonel Thrupp for the regimental trifle", "blame colonel trifle"),
+    ("admit my trousers", "admit trousers"),
+    ("admit Thrupp's trifle and harp", "admit trifle harp"),
+    ("admit Lavinia's shawl", "admit shawl"),
+    ("admit the Bishop's old orchid", "admit orchid"),
   )
 
+  begin = each("write bishop", "write colonel")
   var game = Game(7), twin = Game(7)
-  answer = game.type_in(["write bishop", long])
-  expect answer.starts_with("  \"") and answer == twin.type_in(["write bishop", short])
+  answer = type_in(edit game, [begin, long])
+  expect answer.starts_with("  \"") and answer == type_in(edit twin, [begin, short])
   expect game == twin
 }
 
@@ -92,21 +94,12 @@ test "a line with a word too many is refused for that word" {
 
   var game = Game(7)
   _ = game.respond("write bishop")
-  unchanged = copy game
-  expect game.type_in([line]).starts_with(answer) and game == unchanged
-}
-
-// Types a line that has to change nothing, and returns the answer.
-fn Game.refuse(edit self, line: Str) -> Text {
-  unchanged = copy self
-  answer = @type_in([line])
-  expect self == unchanged
-  answer
+  expect refuse(edit game, line).starts_with(answer)
 }
 
 test "a harmless line doesn't send, burn, wait or quit" {
   var game = Game(7)
-  _ = game.type_in(["wait", "wait", "wait", "wait", "wait", "write duchess"])
+  _ = type_in(edit game, ["wait", "wait", "wait", "wait", "wait", "write duchess"])
   (line, answer) = each(
     ("next letter", "\"next\" is not in your"),
     ("next", "\"next\" is not in your"),
@@ -118,8 +111,8 @@ test "a harmless line doesn't send, burn, wait or quit" {
     ("exit letter", "The correct form is: quit"),
   )
 
-  expect game.refuse(line).contains(answer)
-  sent = game.type_in([each("post the letter", "post it", "I send it")])
+  expect refuse(edit game, line).contains(answer)
+  sent = type_in(edit game, [each("post the letter", "post it", "I send it")])
   expect sent.starts_with("Your Grace,") and sent.contains("your man has 1 trip left")
   expect game.respond("sleep on it").starts_with("=== SUNDAY")
 }
@@ -127,31 +120,31 @@ test "a harmless line doesn't send, burn, wait or quit" {
 test "a line adds and prints just the sentences that are new" {
   verb = each("admit", "plead a wasp for", "blame the Bishop for", "amends for")
   var game = Game(7)
-  _ = game.type_in(["write colonel", "{verb} trifle"])
+  _ = type_in(edit game, ["write colonel", "{verb} trifle"])
   var twin = copy game
   line = "{verb} {each("the trifle and the harp", "harp trifle harp")}"
   expect game.respond(line) == twin.respond("{verb} harp") and game == twin
-  expect game.refuse(line) == "The letter says that already. "
-  expect game.refuse("{verb} trifle pug").starts_with("Nothing happened to any pug.")
-  expect game.refuse("{verb} trifle shawl pug").starts_with("Nothing happened to any pug.")
+  expect refuse(edit game, line) == "The letter says that already. "
+  expect refuse(edit game, "{verb} trifle pug").starts_with("Nothing happened to any pug.")
+  expect refuse(edit game, "{verb} trifle shawl pug").starts_with("Nothing happened to any pug.")
 }
 
 test "only new amends need more guineas" {
   var game = Game(7)
-  _ = game.type_in(["write colonel", "admit trifle harp", "amends trousers train trifle"])
-  expect game.refuse("amends trifle shawl harp").contains("haven't the guineas")
+  _ = type_in(edit game, ["write colonel", "admit trifle harp", "amends trousers train trifle"])
+  expect refuse(edit game, "amends trifle shawl harp").contains("haven't the guineas")
   expect game.respond("amends trifle harp")
     == quoted(Sentence { incident: :harp, gesture: :amends }, :colonel)
-  expect game.type_in(["send"]).contains("You have 0 guineas")
+  expect type_in(edit game, ["send"]).contains("You have 0 guineas")
 }
 
 test "a guest's possessive isn't called unknown" {
   var game = Game(7)
   _ = game.respond("write colonel")
-  expect game.refuse("admit the Bishop's orchidd").starts_with("\"orchidd\" is not in your")
-  expect game.refuse("admit the Bishop's").starts_with("Name an owner only")
-  expect game.refuse("admit the Bishop's trifle").starts_with("Name an owner only")
-  expect game.refuse("ask about the Bishop's").starts_with("The correct form is: ask about")
+  expect refuse(edit game, "admit the Bishop's orchidd").starts_with("\"orchidd\" is not in your")
+  expect refuse(edit game, "admit the Bishop's").starts_with("Name an owner only")
+  expect refuse(edit game, "admit the Bishop's trifle").starts_with("Name an owner only")
+  expect refuse(edit game, "ask about the Bishop's").starts_with("The correct form is: ask about")
 }
 
 test "an enquiry may name Mossop, and end in a question mark" {
@@ -159,15 +152,16 @@ test "an enquiry may name Mossop, and end in a question mark" {
   var game = Game(7), twin = Game(7)
   expect game.respond(line) == twin.respond("ask about the Duchess") and game == twin
   _ = game.respond("write colonel")
-  expect game.refuse("ask Mossop").starts_with("The correct form is: ask about")
-  expect game.refuse("ask about Mossop").starts_with("\"mossop\" is not in your")
-  expect game.refuse("send?").starts_with("\"send?\" is not in your")
+  expect refuse(edit game, "ask Mossop").starts_with("The correct form is: ask about")
+  expect refuse(edit game, "ask about Mossop").starts_with("\"mossop\" is not in your")
+  expect refuse(edit game, "send?").starts_with("\"send?\" is not in your")
 }
 
 test "a possessive that isn't the incident's owner is refused" {
   var game = Game(7)
   _ = game.respond("write colonel")
-  _ = game.refuse(
+  _ = refuse(
+    edit game,
     each(
       "ask about the Duchess's orchid",
       "ask about the Duchess's and the train",
@@ -177,23 +171,8 @@ test "a possessive that isn't the incident's owner is refused" {
       "admit Grace's train",
       "admit Laviniaa's shawl",
       "admit the Duchess's trousers",
-    )
+    ),
   )
-}
-
-test "an incident's owner may be given" {
-  (long, short) = each(
-    ("my trousers", "trousers"),
-    ("Her Grace's train", "train"),
-    ("Thrupp's trifle and harp", "trifle harp"),
-    ("Lavinia's shawl", "shawl"),
-    ("the Bishop's old orchid", "orchid"),
-  )
-
-  var game = Game(7), twin = Game(7)
-  answer = game.type_in(["write colonel", "admit {long}"])
-  expect answer.starts_with("  \"") and answer == twin.type_in(["write colonel", "admit {short}"])
-  expect game == twin
 }
 
 type Step =
@@ -239,9 +218,9 @@ test "the notes show what the post has said, and nothing sooner" {
     (:aunt, :hat, :glimpse),
     (:aunt, :harp, :plain),
   ]
-  var game = Game { seed: 0, week: week_where(seen, :aunt, :quill) }
+  var game = game_of(week_where(seen, :aunt, :quill))
   blank = game.respond("notes")
-  _ = game.type_in([
+  _ = type_in(edit game, [
     "write aunt", "admit pug", "excuse hat wasp", "blame quill bust", "send", "wait",
   ])
 
@@ -258,16 +237,16 @@ test "the notes show what the post has said, and nothing sooner" {
     "harp ? ? ? !!! ?",
   ]
 
-  expect game.type_in(["write aunt"])
+  expect type_in(edit game, ["write aunt"])
     .contains("Aunt Lavinia was furious. Unforgiven: bust !!!!!, pug !! (admitted), harp !!!")
 }
 
 test "the notes and a fresh sheet recall that a guest wrote to complain of being blamed" {
-  var game = Game { seed: 0, week: week_where([], :colonel, :bishop) }
-  morning = game.type_in(["write colonel", "blame bishop hat", "send", "wait"])
+  var game = game_of(week_where([], :colonel, :bishop))
+  morning = type_in(edit game, ["write colonel", "blame bishop hat", "send", "wait"])
   expect morning.contains("From the Bishop:") and morning.contains("I shall never forgive")
-  expect game.type_in(["notes"]).contains("The Bishop was lost to you for good.")
-  sheet = game.type_in(["write bishop"])
+  expect type_in(edit game, ["notes"]).contains("The Bishop was lost to you for good.")
+  sheet = type_in(edit game, ["write bishop"])
   expect sheet.contains("The Bishop was lost to you for good.") and sheet.contains("his spectacles")
   expect not sheet.contains("Unforgiven")
 }
@@ -275,18 +254,20 @@ test "the notes and a fresh sheet recall that a guest wrote to complain of being
 test "confessing everything at the last minute loses evening 9" {
   everything = "admit trousers bust trifle shawl hat harp"
   var game = Game(9)
-  _ = game.type_in(["wait", "wait", "wait", "wait"])
-  _ = game.type_in(["write quill", everything, "amends harp", "send", "wait"])
-  _ = game.type_in(["write colonel", everything, "amends trifle", "send"])
-  sunday = game.type_in(["write duchess", everything, "amends trousers bust", "send", "wait"])
+  _ = type_in(edit game, ["wait", "wait", "wait", "wait"])
+  _ = type_in(edit game, ["write quill", everything, "amends harp", "send", "wait"])
+  _ = type_in(edit game, ["write colonel", everything, "amends trifle", "send"])
+  sunday = type_in(edit game, ["write duchess", everything, "amends trousers bust", "send", "wait"])
   expect sunday.contains("NEVER INVITED AGAIN")
 }
 
 test "the etiquette warns of the last straw, and the notes record it" {
   var game = quiet_game()
-  expect game.type_in(["help"]).contains("The Duchess can forgive five incidents, but never six.")
-  _ = game.type_in(["write duchess", "admit trousers bust trifle pug hat harp", "send"])
-  expect game.type_in(["wait", "wait", "wait", "notes"]).contains("The Duchess was lost to you")
+  expect type_in(edit game, ["help"])
+    .contains("The Duchess can forgive five incidents, but never six.")
+  _ = type_in(edit game, ["write duchess", "admit trousers bust trifle pug hat harp", "send"])
+  expect type_in(edit game, ["wait", "wait", "wait", "notes"])
+    .contains("The Duchess was lost to you")
 }
 
 // Types a letter and sends it. Returns the sentences that the game took, if it let the letter
@@ -457,7 +438,7 @@ test "the same letters bring the same post and verdict, with or without enquirie
     for topic in busy_topics(seed, day) { _ = game.respond("ask {printed.name_of(topic)}") }
     for letter in recipe.filter(each_one => each_one.day == day) {
       taken = game.send_letter(letter) else continue
-      _ = twin.type_in(["write {letter.reader.name}"] + taken.map(line_for) + ["send"])
+      _ = type_in(edit twin, ["write {letter.reader.name}"] + taken.map(line_for) + ["send"])
     }
 
     expect_same_post(edit game, edit twin)
@@ -668,7 +649,7 @@ test "the notes are true and no secret leaks, in a hundred busy weeks" {
 // without one. Returns the marks against the incident in his column of the notes.
 fn points_with_colonel(incident: Incident, letters_by_day: [Text], quiet_days: Int = 0) -> Int {
   var game = Game(7)
-  for letter in letters_by_day { _ = game.spend_day(:colonel, letter) }
+  for letter in letters_by_day { _ = spend_day(edit game, :colonel, letter) }
   for _ in 0..quiet_days { _ = game.respond("wait") }
   printed.entry_in(game.respond("notes"), :colonel, incident).count("!")
 }
@@ -707,20 +688,12 @@ test "an exposure at a meeting undoes the excuse and the admission" {
   expect points_with_colonel(:train, [monday], quiet_days: 2) == 8
 }
 
-// Sends a letter with a command on each line, and waits. Returns the next morning's page.
-fn Game.spend_day(edit self, reader: Guest, letter: Str) -> Text {
-  _ = @respond("write {reader.name}")
-  for line in letter.lines() { expect @respond(line).starts_with("  \"") }
-  expect @respond("send").contains("Your man runs round with it.")
-  @respond("wait")
-}
-
 // Writes daily to a guest who answers in a day. Returns what each morning's notes give the
 // incident, with a * if that morning's reply lists it as left out.
 fn Game.follow(edit self, reader: Guest, incident: Incident, letters_by_day: [Text]) -> Text {
   var mornings = List<Text>()
   for letter in letters_by_day {
-    [reply] = printed.post_in(@spend_day(reader, letter)) else panic("one reply was due")
+    [reply] = printed.post_in(spend_day(edit self, reader, letter)) else panic("one reply was due")
     entry = printed.entry_in(@respond("notes"), reader, incident)
     points = if entry.starts_with("!") { "{entry.size}" } else { entry }
     mornings.push(if printed.omissions_in(reply).has(incident) { "{points}*" } else { points })
@@ -734,9 +707,9 @@ test "a lie that Miss Quill sees through doesn't win evening 557" {
   var game = Game(557)
   expect game.follow(:quill, :trousers, ["{plea}admit bust pug hat", "", "admit trousers"])
     == points
-  _ = game.spend_day(:duchess, "admit pug hat")
+  _ = spend_day(edit game, :duchess, "admit pug hat")
   _ = game.respond("wait")
-  expect game.spend_day(:aunt, "admit trousers").contains("NOT INVITED")
+  expect spend_day(edit game, :aunt, "admit trousers").contains("NOT INVITED")
 }
 
 test "an exposed excuse doesn't cover the letters that follow it" {
@@ -789,28 +762,20 @@ test "evenings 0 to 199 print what they always have" {
   expect crc.crc32(0, List.filled_by(200, silent_week).join("")) == 0xd13ffad0
 }
 
-fn Game.expect_asked(edit self, topics: [Text]) {
-  for topic in topics { expect @respond("ask {topic}").starts_with("Mossop takes") }
-}
-
-fn comes_before(page: Str, first: Str, second: Str) -> Bool {
-  page.cut_text(first) is (_, some(rest)) and rest.contains(second)
-}
-
 test "an enquiry puts a blank sheet away" {
   var game = Game(7)
-  expect game.type_in(["write aunt", "ask aunt", "send"]).contains("no letter in hand")
+  expect type_in(edit game, ["write aunt", "ask aunt", "send"]).contains("no letter in hand")
 }
 
 test "enquiries and amends come out of one purse" {
   var game = Game(7)
-  game.expect_asked(["duchess", "colonel"])
+  expect_asked(edit game, ["duchess", "colonel"])
   _ = game.respond("wait")
-  game.expect_asked(["bishop", "aunt"])
-  expect game.type_in(["wait", "ask quill"]).contains("You have 1 guinea,")
-  expect game.type_in(["write colonel", "amends trifle"]).starts_with("  \"")
-  expect game.type_in(["amends harp"]).contains("haven't the guineas")
-  expect game.type_in(["send", "wait"])
+  expect_asked(edit game, ["bishop", "aunt"])
+  expect type_in(edit game, ["wait", "ask quill"]).contains("You have 1 guinea,")
+  expect type_in(edit game, ["write colonel", "amends trifle"]).starts_with("  \"")
+  expect type_in(edit game, ["amends harp"]).contains("haven't the guineas")
+  expect type_in(edit game, ["send", "wait"])
     .contains("0 guineas, and your man has 2 trips left today. The next enquiry costs a guinea.")
   expect game.respond("ask harp").contains("haven't the guineas")
   expect game.week.trips_left() == 2
@@ -818,11 +783,11 @@ test "enquiries and amends come out of one purse" {
 
 test "the free enquiries need no guinea, and a report follows the post" {
   var game = Game(7)
-  expect game.type_in(["write colonel", "amends trousers trifle shawl harp", "send"])
+  expect type_in(edit game, ["write colonel", "amends trousers trifle shawl harp", "send"])
     .contains("You have 0 guineas")
-  game.expect_asked(["colonel"])
+  expect_asked(edit game, ["colonel"])
   expect comes_before(game.respond("wait"), "From the Colonel:", "Mossop, on the Colonel:")
-  game.expect_asked(["duchess"])
+  expect_asked(edit game, ["duchess"])
   expect game.respond("ask aunt").contains("haven't the guineas")
 }
 
@@ -834,9 +799,9 @@ test "a refused enquiry isn't counted" {
 
   expect game.respond("ask about the pug").starts_with("Nothing happened to any pug.")
   expect game.respond("ask about the butler").starts_with("\"butler\" is not in your")
-  expect game.type_in(["write colonel", "admit trifle", "ask duchess"])
+  expect type_in(edit game, ["write colonel", "admit trifle", "ask duchess"])
     .contains("still on the desk")
-  expect game.type_in(["burn", "ask duchess"])
+  expect type_in(edit game, ["burn", "ask duchess"])
     .contains("1 trip left today. The next enquiry is free.")
   expect game.respond("ask duchess").contains("asked that already")
   expect game.week.trips_left() == 1 and game.week.enquiry_cost() == 0
@@ -846,19 +811,14 @@ test "a refused enquiry isn't counted" {
 
 test "three enquiries change no word of the post, or of Sunday" {
   var game = Game(7)
-  _ = game.type_in(["write colonel", "admit trifle", "send"])
+  _ = type_in(edit game, ["write colonel", "admit trifle", "send"])
   var twin = copy game
   for topic in ["duchess", "trousers", "colonel"] {
-    game.expect_asked([topic])
+    expect_asked(edit game, [topic])
     for _ in 0..2 { expect_same_post(edit game, edit twin) }
   }
 
   expect game.is_finished()
-}
-
-fn Game.column(edit self, guest: Guest) -> Text {
-  notes = @respond("notes")
-  @week.evening.chain.map(incident => printed.entry_in(notes, guest, incident)).join(" ")
 }
 
 fn Game.row(edit self, incident: Incident) -> Text {
@@ -868,26 +828,26 @@ fn Game.row(edit self, incident: Incident) -> Text {
 
 test "reports on two guests come in order, and fill their columns" {
   var game = Game(7)
-  game.expect_asked(["about Her Grace", "colonel"])
+  expect_asked(edit game, ["about Her Grace", "colonel"])
   for line in ["write bishop", "ask aunt"] { expect game.respond(line).contains("no more today") }
-  for guest in Guest.all { expect game.column(guest) == "? ? ? ? ? ?" }
+  for guest in Guest.all { expect column(edit game, guest) == "? ? ? ? ? ?" }
   tuesday = game.respond("wait")
   expect tuesday.contains("You have 4 guineas")
   expect comes_before(tuesday, "Mossop, on the Duchess:", "Mossop, on the Colonel:")
-  expect game.column(:duchess) == "plain plain - - - -"
-  expect game.column(:colonel) == "knows - plain knows - knows"
-  for guest in Guest.all[2..] { expect game.column(guest) == "? ? ? ? ? ?" }
-  expect game.type_in(["notes"]).contains("\"plain\" is a plain view, and \"knows\" is")
+  expect column(edit game, :duchess) == "plain plain - - - -"
+  expect column(edit game, :colonel) == "knows - plain knows - knows"
+  for guest in Guest.all[2..] { expect column(edit game, guest) == "? ? ? ? ? ?" }
+  expect type_in(edit game, ["notes"]).contains("\"plain\" is a plain view, and \"knows\" is")
 }
 
 test "a report on an incident fills its row, and a later one is listed too" {
   var game = Game(7)
-  _ = game.type_in(["ask about the Colonel's regimental trifle", "wait"])
+  _ = type_in(edit game, ["ask about the Colonel's regimental trifle", "wait"])
   for incident in copy game.week.evening.chain {
     expect game.row(incident) == if incident == :trifle { "- plain knows - -" } else { "? ? ? ? ?" }
   }
 
-  _ = game.type_in(["wait", "ask trifle", "wait"])
+  _ = type_in(edit game, ["wait", "ask trifle", "wait"])
   expect game.row(:trifle) == "knows plain knows - -"
   expect game.respond("notes").lines().last_items(8) == [
     "  Tuesday   On the trifle.",
@@ -903,33 +863,33 @@ test "a report on an incident fills its row, and a later one is listed too" {
 
 test "a reply replaces a column that a report had filled, but a sheet keeps the plain views" {
   var game = Game(7)
-  _ = game.type_in(["ask bishop", "write bishop", "admit orchid trifle", "send", "wait"])
-  expect game.column(:bishop) == "plain plain knows knows knows -"
+  _ = type_in(edit game, ["ask bishop", "write bishop", "admit orchid trifle", "send", "wait"])
+  expect column(edit game, :bishop) == "plain plain knows knows knows -"
   _ = game.respond("wait")
-  expect game.column(:bishop) == "!!! !!! forgiven !!! !!!!!!! -"
+  expect column(edit game, :bishop) == "!!! !!! forgiven !!! !!!!!!! -"
   expect game.respond("write bishop")
     .contains("Mossop reported on Tuesday:\n  Plain view: trousers, train\nOn your conscience")
 }
 
 test "a report changes only what a guest didn't know of when they last wrote" {
   var game = Game(7)
-  _ = game.type_in(["write bishop", "send", "wait", "wait", "wait"])
-  _ = game.type_in(["write bishop", "send", "ask bishop", "wait"])
-  expect game.column(:bishop) == "!!! !!! !!! !!! - knows"
+  _ = type_in(edit game, ["write bishop", "send", "wait", "wait", "wait"])
+  _ = type_in(edit game, ["write bishop", "send", "ask bishop", "wait"])
+  expect column(edit game, :bishop) == "!!! !!! !!! !!! - knows"
   _ = game.respond("wait")
-  expect game.column(:bishop) == "!!!! !!!! !!!! !!!! - !!"
+  expect column(edit game, :bishop) == "!!!! !!!! !!!! !!!! - !!"
 }
 
 test "a note from a guest who has never replied leaves their column alone" {
-  var game = Game { seed: 0, week: week_where([(:bishop, :pug, :plain)], :colonel, :bishop) }
+  var game = game_of(week_where([(:bishop, :pug, :plain)], :colonel, :bishop))
   morning =
-    game.type_in(["ask bishop", "wait", "write colonel", "blame bishop hat", "send", "wait"])
-  expect morning.contains("From the Bishop:") and game.column(:bishop) == "- - - plain - -"
+    type_in(edit game, ["ask bishop", "wait", "write colonel", "blame bishop hat", "send", "wait"])
+  expect morning.contains("From the Bishop:") and column(edit game, :bishop) == "- - - plain - -"
 }
 
 test "a fresh sheet has the latest from both kinds of report" {
   var game = Game(7)
-  _ = game.type_in(["ask duchess", "wait", "wait", "ask trifle", "wait"])
+  _ = type_in(edit game, ["ask duchess", "wait", "wait", "ask trifle", "wait"])
   expect game.respond("write duchess").lines()[2..7] == [
     "Mossop reported on Tuesday:",
     "  Plain view: trousers, train",
@@ -969,7 +929,7 @@ fn Game.mornings_warned(edit self) -> Text {
 
 test "the warning follows a report that the Duchess knows of all six, and comes until Saturday" {
   var game = Game(2)
-  game.expect_asked(["duchess"])
+  expect_asked(edit game, ["duchess"])
   expect not warns(game.respond("notes"))
   tuesday = game.respond("wait")
   [report] = printed.reports_in(tuesday, 1) else panic("one report was due")
@@ -980,7 +940,7 @@ test "the warning follows a report that the Duchess knows of all six, and comes 
 
 test "the notes and her sheet have the warning, and the week goes on" {
   var game = Game(2)
-  _ = game.type_in(["ask duchess", "wait"])
+  _ = type_in(edit game, ["ask duchess", "wait"])
   notes = game.respond("notes")
   expect warns(notes) and notes.contains("been forgiven.\n\n{warning_line}\n\nWHAT MOSSOP")
   sheet = game.respond("write duchess")
@@ -988,16 +948,21 @@ test "the notes and her sheet have the warning, and the week goes on" {
   expect not warns(game.respond("write colonel"))
   expect game.respond("admit trousers").starts_with("  \"")
   expect game.respond("send").contains("Your man runs round with it.")
-  game.expect_asked(["bishop"])
+  expect_asked(edit game, ["bishop"])
   wednesday = game.respond("wait")
   expect comes_before(wednesday, "From the Colonel:", "Mossop, on the Bishop:")
   expect warns(wednesday) and comes_before(wednesday, "Mossop, on the Bishop:", warning_line)
-  expect game.type_in(["write duchess", "admit hat", "send"]).contains("Your man runs round")
+  expect type_in(edit game, ["write duchess", "admit hat", "send"]).contains("Your man runs round")
 }
 
 test "the warning follows a postscript that reaches the sixth, though three are forgiven" {
   var game = Game(4)
-  _ = game.type_in(["write duchess", "admit trousers bust punch", "amends trousers bust", "send"])
+  _ = type_in(edit game, [
+    "write duchess",
+    "admit trousers bust punch",
+    "amends trousers bust",
+    "send",
+  ])
   for _ in 0..2 { expect not warns(game.respond("wait")) }
   thursday = game.respond("wait")
   [reply] = printed.post_in(thursday) else panic("one reply was due")
@@ -1011,15 +976,15 @@ test "the warning follows a postscript that reaches the sixth, though three are 
 
 test "what the Duchess read of counts toward the six" {
   var game = Game(7)
-  _ = game.type_in(["ask duchess", "write duchess", "admit trifle shawl orchid harp", "send"])
+  _ = type_in(edit game, ["ask duchess", "write duchess", "admit trifle shawl orchid harp", "send"])
   tuesday = game.respond("wait")
-  expect game.column(:duchess) == "plain plain knows knows knows knows"
+  expect column(edit game, :duchess) == "plain plain knows knows knows knows"
   expect warns(tuesday) and comes_before(tuesday, "Mossop, on the Duchess:", warning_line)
 }
 
 test "five aren't enough for the warning" {
   var game = Game(7)
-  _ = game.type_in(["ask duchess", "write duchess", "admit trifle shawl harp", "send"])
+  _ = type_in(edit game, ["ask duchess", "write duchess", "admit trifle shawl harp", "send"])
   for line in ["wait", "wait", "wait", "notes"] { expect not warns(game.respond(line)) }
   sheet = game.respond("write duchess")
   expect sheet.starts_with("You take a fresh sheet") and not warns(sheet)
@@ -1033,7 +998,7 @@ fn Game.count_known_to_duchess(self) -> Int {
 
 test "there's no warning for another guest who knows of all six" {
   var game = Game(7)
-  _ = game.type_in(["write colonel", "admit trousers train trifle shawl orchid harp", "send"])
+  _ = type_in(edit game, ["write colonel", "admit trousers train trifle shawl orchid harp", "send"])
   tuesday = game.respond("wait")
   expect tuesday.contains("From the Colonel:") and not warns(tuesday)
   expect game.mornings_warned() == ""
@@ -1041,7 +1006,7 @@ test "there's no warning for another guest who knows of all six" {
 
 test "there's no warning for losing the Duchess by blame" {
   var game = Game(7)
-  _ = game.type_in(["write duchess", "blame duchess for trousers", "send"])
+  _ = type_in(edit game, ["write duchess", "blame duchess for trousers", "send"])
   for _ in 0..3 { expect not warns(game.respond("wait")) }
   notes = game.respond("notes")
   expect notes.contains("The Duchess was lost to you for good.") and not warns(notes)
@@ -1053,13 +1018,17 @@ test "the warning doesn't give away gossip that the player hasn't heard of" {
   for line in ["wait", "notes", "write duchess"] { expect not warns(game.respond(line)) }
   expect game.count_known_to_duchess() == 6
   expect not warns(game.respond("wait"))
-  game.expect_asked(["duchess"])
+  expect_asked(edit game, ["duchess"])
   expect game.mornings_warned() == "Thursday Friday Saturday"
 }
 
 test "a letter that brings up all six with the Duchess is warned of as soon as it's sent" {
   var game = Game(7)
-  _ = game.type_in(["write duchess", "admit trousers train trifle shawl orchid", "plead wasp harp"])
+  _ = type_in(edit game, [
+    "write duchess",
+    "admit trousers train trifle shawl orchid",
+    "plead wasp harp",
+  ])
   expect not warns(game.respond("notes")) and not warns(game.respond("send"))
   expect warns(game.respond("notes"))
   expect game.mornings_warned() == "Tuesday Wednesday Thursday Friday Saturday"
@@ -1071,7 +1040,10 @@ test "what the player remembers the Duchess noticing counts, but not what she mi
     var game = Game(seed)
     memory = copy game.week.evening.recollections[0]
     rest = game.week.evening.chain.filter(incident => incident != memory.incident)
-    _ = game.type_in(["write duchess"] + rest.map(incident => "admit {incident.name}") + ["send"])
+    _ = type_in(
+      edit game,
+      ["write duchess"] + rest.map(incident => "admit {incident.name}") + ["send"],
+    )
     expect warns(game.respond("notes")) == memory.did_notice
     noticed.add(memory.did_notice)
   }
@@ -1081,32 +1053,32 @@ test "what the player remembers the Duchess noticing counts, but not what she mi
 
 // She saw the harp, and meets the Colonel daily. On Tuesday, she's sent the other five.
 fn game_with_harp_unshown() -> Game {
-  var game = Game { seed: 0, week: week_where([(:duchess, :harp, :plain)], :duchess, :colonel) }
-  _ = game.type_in(["wait", "write duchess", "admit trousers bust trifle pug hat", "send"])
+  var game = game_of(week_where([(:duchess, :harp, :plain)], :duchess, :colonel))
+  _ = type_in(edit game, ["wait", "write duchess", "admit trousers bust trifle pug hat", "send"])
   game
 }
 
 test "another guest's reply counts if it says that the Duchess told them of the sixth" {
   var game = game_with_harp_unshown(), twin = copy game
-  _ = game.type_in(["write colonel", "admit harp", "send"])
+  _ = type_in(edit game, ["write colonel", "admit harp", "send"])
   wednesday = game.respond("wait")
   expect wednesday.contains("a report on the harp from the Duchess") and warns(wednesday)
 
   // He complains that the harp was left out, and doesn't say who told him. Her reply is on Friday.
-  _ = twin.type_in(["write colonel", "send"])
+  _ = type_in(edit twin, ["write colonel", "send"])
   expect twin.mornings_warned() == "Friday Saturday"
 }
 
 test "another guest's postscript counts if it has the sixth from the Duchess" {
-  var game = Game { seed: 0, week: week_where([(:duchess, :harp, :plain)], :duchess, :colonel) }
-  _ = game.type_in(["write duchess", "admit trousers bust trifle pug hat", "send"])
-  _ = game.type_in(["write colonel", each("admit hat", "plead wasp harp"), "send"])
+  var game = game_of(week_where([(:duchess, :harp, :plain)], :duchess, :colonel))
+  _ = type_in(edit game, ["write duchess", "admit trousers bust trifle pug hat", "send"])
+  _ = type_in(edit game, ["write colonel", each("admit hat", "plead wasp harp"), "send"])
   expect not warns(game.respond("notes")) and warns(game.respond("wait"))
 }
 
 test "a report on the sixth incident counts" {
   var game = game_with_harp_unshown()
-  game.expect_asked(["harp"])
+  expect_asked(edit game, ["harp"])
   expect game.mornings_warned() == "Wednesday Thursday Friday Saturday"
 }
 

@@ -217,3 +217,7 @@ pub fn ending_in(sunday: Str) -> Ending {
 
   ending
 }
+
+pub fn comes_before(page: Str, first: Str, second: Str) -> Bool {
+  page.cut_text(first) is (_, some(rest)) and rest.contains(second)
+}

@@ -8,6 +8,7 @@ import ./incidents { Incident }
 import ./letters { Excuse }
 import ./model { Delivery, Feeling, Model, Person }
 import ./printed { Received, answers_confession, comes_before, line_for, names, says }
+import ./sittings { Plan, Sitting, expect_means, plan_for, plans_for, type_week }
 import ./typing { column, expect_asked, refuse, spend_day, type_in }
 import ./verdicts { Ending, Mood }
 import ./voices { Cue }
@@ -15,6 +16,8 @@ import /test/recipes { Letter, Slot }
 
 // Other modules' tests need these to reach a game's private fields.
 pub fn week_of(game: Game) -> read Week { game.week }
+pub fn notebook_of(game: Game) -> read Notebook { game.notebook }
+pub fn with_week(game: Game, take week: Week) -> Game { Game { ..game, week } }
 pub fn game_of(take week: Week) -> Game { Game { seed: 0, week } }
 
 // Nobody noticed anything.
@@ -270,42 +273,6 @@ test "the etiquette warns of the last straw, and the notes record it" {
     .contains("The Duchess was lost to you")
 }
 
-// Types a letter and sends it. Returns the sentences that the game took, if it let the letter
-// begin.
-fn Game.send_letter(edit self, letter: Letter) -> List<Sentence>? {
-  if not @respond("write {letter.reader.name}").starts_with("You take a fresh sheet") {
-    return none
-  }
-
-  var taken = List<Sentence>()
-  for sentence in letter.worded_for(@week.evening.chain) {
-    if @respond(line_for(sentence)).starts_with("  \"") { taken.push(sentence) }
-  }
-
-  expect @respond("send").contains("Your man runs round with it.")
-  taken
-}
-
-// Types a day's enquiries. The game has to take just those that the model does.
-fn Game.make_enquiries(edit self, edit model: Model, day: Day) {
-  for topic in busy_topics(@seed, day) {
-    is_free = model.is_asking_free()
-    is_taken = model.ask(topic) is none
-    answer = @respond("ask about {printed.name_of(topic)}")
-    expect answer.starts_with("Mossop takes") == is_taken
-    expect answer.contains("a guinea for beer") == (is_taken and not is_free)
-    if is_taken { expect_means(answer, model) }
-  }
-}
-
-fn expect_means(page: Str, model: Model) {
-  expect page.contains("You have {model.purse()} guinea") == (model.trips_left() > 0)
-  if model.trips_left() == 0 { return }
-  expect page.contains("your man has {model.trips_left()} trip")
-  price = if model.is_asking_free() { "is free" } else { "costs a guinea" }
-  expect page.ends_with(if model.day == 5 { "left today.\n" } else { "next enquiry {price}.\n" })
-}
-
 // A letter that was sent, and how the model says that its reader felt on finishing it.
 data Sent { sentences: List<Sentence>, reader: Person }
 
@@ -366,90 +333,80 @@ fn expect_verdict(sunday: Str, model: Model) {
   }
 }
 
-// Types a week into the game, and checks all that "wait" prints against the model.
-fn check_transcript(take game: Game, recipe: [Letter], does_ask: Bool = false) -> Ending {
-  var model = Model(game.week.evening, game.week.diary)
-  var unanswered = Map<Guest, Sent>(), morning = ""
-  for day in 0..6 {
-    if does_ask { game.make_enquiries(edit model, day) }
-    for letter in recipe.filter(each_one => each_one.day == day) {
-      sentences = game.send_letter(letter)
-      expect (model.post(letter.reader, sentences else []) is none) == (sentences is not none)
-      if sentences is some(taken) {
-        expect not unanswered.has(letter.reader)
-        unanswered[letter.reader] = Sent {
-          sentences: taken,
-          reader: model.people[Int(letter.reader)],
-        }
-      }
-    }
-
-    morning = game.respond("wait")
-    post = printed.post_in(morning)
-    deliveries = model.next_day()
-    expect post.map(received => received.sender) == deliveries.map(delivery => delivery.sender)
-    expect printed.reports_in(morning, day + 1) == model.reports.filter(report => report.day > day)
-    if day < 5 { expect_means(morning, model) }
-    for index, received in post {
-      sender = received.sender
-      expect_news(received, deliveries[index], model.people[Int(sender)].mood())
-      if unanswered.swap_remove(sender) is some(sent) {
-        expect_reply(received, sent)
-      } else {
-        expect not received.paragraphs.any(text => answers_confession(text, sender))
-      }
+fn expect_morning(
+  page: Str,
+  deliveries: [Delivery],
+  model: Model,
+  edit unanswered: Map<Guest, Sent>,
+) {
+  post = printed.post_in(page)
+  expect post.map(received => received.sender) == deliveries.map(delivery => delivery.sender)
+  expect printed.reports_in(page, model.day)
+    == model.reports.filter(report => report.day >= model.day)
+  for index, received in post {
+    sender = received.sender
+    expect_news(received, deliveries[index], model.people[Int(sender)].mood())
+    if unanswered.swap_remove(sender) is some(sent) {
+      expect_reply(received, sent)
+    } else {
+      expect not received.paragraphs.any(text => answers_confession(text, sender))
     }
   }
 
-  expect unanswered.is_empty() and game.is_finished()
-  expect_verdict(morning, model)
-  model.ending()
+  if model.day < 6 { expect_means(page, model) } else { expect_verdict(page, model) }
 }
 
-test "each letter's one reply is printed, and answers every admission" (
+// Checks all that "wait" prints against the model.
+fn check_transcript(take game: Game, plan: Plan) -> Ending {
+  var unanswered = Map<Guest, Sent>()
+  sunday = type_week(game, plan, (edit sitting, event) => match event {
+    :ready_to_write | :refused => {}
+    :sent(reader, sentences) => {
+      expect not unanswered.has(reader)
+      unanswered[reader] = Sent { sentences, reader: sitting.model.people[Int(reader)] }
+    }
+    :morning(page, deliveries) => expect_morning(page, deliveries, sitting.model, edit unanswered)
+  })
+
+  expect unanswered.is_empty()
+  sunday.model.ending()
+}
+
+test "each letter has one reply that answers every admission, and each enquiry one report" (
   seed: Int,
   recipe: List<Letter>,
 ) {
   set_time_limit(120s)
-  _ = check_transcript(Game(seed), recipe)
-  _ = check_transcript(Game(seed), busy_week(seed))
+  for plan in plans_for(seed, recipe) { _ = check_transcript(Game(seed), plan) }
 }
 
 test "the post and the verdict are printed truly in busy weeks, and for every ending" {
   set_time_limit(120s)
-  ends = List.filled_by(300, seed => check_transcript(Game(seed), busy_week(seed)))
-    + List.filled_by(20, seed => check_transcript(Game(seed), recipes.best_known))
-    + [check_transcript(quiet_game(), [])]
+  ends = List.filled_by(300, seed => check_transcript(Game(seed), Plan { recipe: busy_week(seed) }))
+    + List.filled_by(20, seed => check_transcript(Game(seed), Plan { recipe: recipes.best_known }))
+    + [check_transcript(quiet_game(), Plan { recipe: [] })]
   expect Ending.all.filter(ending => ends.has(ending)) == Ending.all
-}
-
-test "each enquiry's one report is printed, the next morning" (seed: Int, recipe: List<Letter>) {
-  set_time_limit(120s)
-  _ = check_transcript(Game(seed), recipe, does_ask: true)
-  _ = check_transcript(Game(seed), busy_week(seed), does_ask: true)
 }
 
 // The twin sends whatever letters the enquiries leave trips and guineas for.
 test "the same letters bring the same post and verdict, with or without enquiries" (seed: Int) {
   set_time_limit(120s)
-  var game = Game(seed), twin = Game(seed)
-  recipe = busy_week(seed)
-  for day in 0..6 {
-    for topic in busy_topics(seed, day) { _ = game.respond("ask {printed.name_of(topic)}") }
-    for letter in recipe.filter(each_one => each_one.day == day) {
-      taken = game.send_letter(letter) else continue
-      _ = type_in(edit twin, ["write {letter.reader.name}"] + taken.map(line_for) + ["send"])
+  var twin = Game(seed)
+  plan = plan_for(seed, busy_week(seed), does_ask: true)
+  _ = type_week(Game(seed), plan, (edit _, event) => match event {
+    :ready_to_write | :refused => {}
+    :sent(reader, sentences) => {
+      _ = type_in(edit twin, ["write {reader.name}"] + sentences.map(line_for) + ["send"])
     }
-
-    expect_same_post(edit game, edit twin)
-  }
+    :morning(page, _) => expect_same_post(page, edit twin)
+  })
 }
 
-fn expect_same_post(edit game: Game, edit twin: Game) {
-  morning = game.respond("wait")
+// Waits for the twin's morning, and compares it with this one.
+fn expect_same_post(morning: Str, edit twin: Game) {
   twin_morning = twin.respond("wait")
   expect printed.post_in(morning) == printed.post_in(twin_morning)
-  if game.is_finished() { expect morning == twin_morning }
+  if twin.is_finished() { expect morning == twin_morning }
 }
 
 fn expected_entry(feeling: Feeling) -> Text {
@@ -488,8 +445,8 @@ fn Jottings.cell(self, guest: Guest, incident: Incident) -> Text {
   @cells.get((guest, incident)) else "?"
 }
 
-fn Jottings.next_day(edit self, edit model: Model) {
-  for delivery in model.next_day() {
+fn Jottings.record_morning(edit self, deliveries: [Delivery], model: Model) {
+  for delivery in deliveries {
     person = model.people[Int(delivery.sender)]
     @heard[person.guest] = person
     if delivery.reaction is not none { @replied.add(person.guest) }
@@ -526,51 +483,49 @@ fn Jottings.reminder(self, guest: Guest) -> Map<Incident, (Day, Knowledge)> {
   latest
 }
 
-fn Game.expect_notes(edit self, jottings: Jottings) {
-  notes = @respond("notes")
+fn expect_notes(edit game: Game, jottings: Jottings) {
+  notes = game.respond("notes")
   expect printed.listed_reports(notes) == jottings.reports
   for guest in Guest.all {
     mood = jottings.heard.get(guest).map(person => expected_mood(person))
     expect printed.mood_in(notes, guest) == mood
-    for incident in @week.evening.chain {
+    for incident in week_of(game).evening.chain {
       expect printed.entry_in(notes, guest, incident) == jottings.cell(guest, incident)
     }
 
-    sheet = @respond("write {guest.name}")
+    sheet = game.respond("write {guest.name}")
     if sheet.starts_with("You take a fresh sheet") {
       expect printed.mood_in(sheet, guest) == mood
       expect jottings.replied.has(guest) or not sheet.contains("Unforgiven")
       expect printed.reported_in(sheet, guest) == jottings.reminder(guest)
-      _ = @respond("burn")
+      _ = game.respond("burn")
     }
   }
 }
 
-fn check_notes(seed: Int, recipe: [Letter], does_ask: Bool = false) {
-  var game = Game(seed), model = Model(game.week.evening, game.week.diary), jottings = Jottings {}
-  for day in 0..6 {
-    if does_ask { game.make_enquiries(edit model, day) }
-    game.expect_notes(jottings)
-    for letter in recipe.filter(each_one => each_one.day == day) {
-      if game.send_letter(letter) is some(taken) { _ = model.post(letter.reader, taken) }
-      game.expect_notes(jottings)
+fn check_notes(seed: Int, plan: Plan) {
+  var jottings = Jottings {}
+  _ = type_week(Game(seed), plan, (edit sitting, event) => {
+    if event is :morning(_, deliveries) {
+      jottings.record_morning(deliveries, sitting.model)
+    } else {
+      expect_notes(edit sitting.game, jottings)
     }
-
-    _ = game.respond("wait")
-    jottings.next_day(edit model)
-  }
+  })
 }
 
-test "the notes show each guest as their last letter left them" (seed: Int, recipe: List<Letter>) {
+test "the notes show each guest as their last letter and later reports left them" (
+  seed: Int,
+  recipe: List<Letter>,
+) {
   set_time_limit(120s)
-  check_notes(seed, recipe)
-  check_notes(seed, busy_week(seed))
+  for plan in plans_for(seed, recipe) { check_notes(seed, plan) }
 }
 
-test "a report fills in the notes until a letter replaces it" (seed: Int, recipe: List<Letter>) {
+test "the notes are true in a hundred busy weeks" {
   set_time_limit(120s)
-  check_notes(seed, recipe, does_ask: true)
-  check_notes(seed, busy_week(seed), does_ask: true)
+  does_ask = each(false, true)
+  for seed in 0..100 { check_notes(seed, plan_for(seed, busy_week(seed), does_ask)) }
 }
 
 // Something that the player isn't told: what a guest saw, or whom Miss Quill visits.
@@ -592,56 +547,64 @@ fn twin_of(week: Week, secret: Secret) -> Week {
   Week(evening, diary)
 }
 
-// Types the same week into two games that differ by a secret. Until a morning's post or reports
-// tell them apart, nothing else may.
-fn check_secret(seed: Int, secret: Secret, does_ask: Bool = false) {
-  var game = Game(seed), twin = Game { ..game, week: twin_of(game.week, secret) }
-  expect game.opening() == twin.opening()
-  recipe = busy_week(seed)
-  for day in 0..6 {
-    var lines = List<Text>()
-    if does_ask {
-      lines = busy_topics(seed, day).map(topic => "ask {printed.name_of(topic)}")
-    }
+// The answers to one day's lines, and the page that the next morning brings.
+data Printout { answers: List<Text>, morning: Text }
 
-    for letter in recipe.filter(each_one => each_one.day == day) {
-      lines.push("write {letter.reader.name}")
-      lines.extend(letter.worded_for(game.week.evening.chain).map(line_for))
-      lines.extend(["read", "send", "notes"])
-    }
+// Every line that shows something, and costs nothing.
+const inspections: List<Text> = ["notes", "story", "guests", "diary"]
+  + Guest.all.flat_map(guest => ["write {guest.name}", "burn"])
 
-    for guest in Guest.all { lines.extend(["write {guest.name}", "burn"]) }
-    for line in lines + ["story", "guests", "diary"] {
-      expect game.respond(line) == twin.respond(line)
+fn printouts(take game: Game, plan: Plan) -> List<Printout> {
+  var days = List<Printout>()
+  _ = type_week(game, plan, (edit sitting, event) => {
+    if event is :morning(page, _) {
+      days.push(Printout { answers: replace(edit sitting.answers, []), morning: page })
+    } else {
+      for line in inspections { _ = sitting.enter(line) }
     }
+  })
 
-    morning = game.respond("wait")
-    twin_morning = twin.respond("wait")
-    if game.is_finished() or printed.post_in(morning) != printed.post_in(twin_morning) { return }
-    if printed.reports_in(morning, day + 1) != printed.reports_in(twin_morning, day + 1) { return }
-    expect morning == twin_morning
+  days
+}
+
+// Types a busy week into the game, and into a twin that differs by each secret. Until a morning's
+// post or reports tell them apart, nothing else may.
+fn check_secrets(seed: Int, secrets: [Secret], does_ask: Bool) {
+  game = Game(seed)
+  plan = plan_for(seed, busy_week(seed), does_ask)
+  days = printouts(game, plan)
+  for secret in secrets {
+    twin = with_week(game, twin_of(week_of(game), secret))
+    expect game.opening() == twin.opening()
+    for day, theirs in printouts(twin, plan) {
+      expect days[day].answers == theirs.answers
+      if day == 5 or has_other_news(days[day].morning, theirs.morning, day + 1) { break }
+      expect days[day].morning == theirs.morning
+    }
   }
 }
 
-test "nothing gives a secret away before the post does" (seed: Int, secret: Secret) {
-  set_time_limit(120s)
-  check_secret(seed, secret)
+fn has_other_news(morning: Str, other: Str, day: Day) -> Bool {
+  printed.post_in(morning) != printed.post_in(other)
+    or printed.reports_in(morning, day) != printed.reports_in(other, day)
 }
 
-test "an enquiry gives no secret away, beyond the facts of its report" (seed: Int, secret: Secret) {
+test "nothing gives a secret away before the post or the facts of a report do" (
+  seed: Int,
+  secret: Secret,
+) {
   set_time_limit(120s)
-  check_secret(seed, secret, does_ask: true)
+  for does_ask in [false, true] { check_secrets(seed, [secret], does_ask) }
 }
 
-test "the notes are true and no secret leaks, in a hundred busy weeks" {
+test "no secret leaks in a hundred busy weeks" {
   set_time_limit(120s)
   does_ask = each(false, true)
+  views: List<View?> = [none, :glimpse, :plain]
   for seed in 0..100 {
-    check_notes(seed, busy_week(seed), does_ask)
     guest = Guest.all[seed % 5]
-    check_secret(seed, :visit(guest), does_ask)
-    views: List<View?> = [none, :glimpse, :plain]
-    for view in views { check_secret(seed, :view(guest, seed % 6, view), does_ask) }
+    sightings = views.map(view => Secret.view(guest, seed % 6, view))
+    check_secrets(seed, sightings + [:visit(guest)], does_ask)
   }
 }
 
@@ -815,7 +778,7 @@ test "three enquiries change no word of the post, or of Sunday" {
   var twin = copy game
   for topic in ["duchess", "trousers", "colonel"] {
     expect_asked(edit game, [topic])
-    for _ in 0..2 { expect_same_post(edit game, edit twin) }
+    for _ in 0..2 { expect_same_post(game.respond("wait"), edit twin) }
   }
 
   expect game.is_finished()
@@ -1082,64 +1045,59 @@ test "a report on the sixth incident counts" {
   expect game.mornings_warned() == "Wednesday Thursday Friday Saturday"
 }
 
-// Types a week, and keeps by hand what its pages and letters have shown that the Duchess knows of.
-// The warning has to come just when that's all six. Returns whether it did.
-fn check_warnings(seed: Int, recipe: [Letter], does_ask: Bool) -> Bool {
-  var game = Game(seed), model = Model(game.week.evening, game.week.diary)
-  chain = copy model.evening.chain
+// Keeps by hand what a week's pages and letters have shown that the Duchess knows of. The warning
+// has to come just when that's all six. Returns whether it did.
+fn check_warnings(seed: Int, plan: Plan) -> Bool {
+  game = Game(seed)
+  chain = week_of(game).evening.chain
   opening = game.opening().words().list().join(" ")
   var shown = Set.of(chain.filter(incident => opening.contains("lorgnette at the {incident.name}")))
-  for day in 0..6 {
-    if does_ask { game.make_enquiries(edit model, day) }
-    game.expect_warnings(shown, model)
-    for letter in recipe.filter(each_one => each_one.day == day) {
-      taken = game.send_letter(letter) else continue
-      _ = model.post(letter.reader, taken)
-      if letter.reader == :duchess { shown.extend(taken.map(sentence => sentence.incident)) }
-      game.expect_warnings(shown, model)
+  _ = type_week(game, plan, (edit sitting, event) => {
+    day = sitting.model.day
+    if event is :sent(:duchess, sentences) {
+      shown.extend(sentences.map(sentence => sentence.incident))
     }
 
-    morning = game.respond("wait")
-    _ = model.next_day()
-    if day < 5 {
-      shown.extend(
-        chain.filter(incident => printed.tells_duchess_knows(morning, day + 1, incident))
-      )
-      expect warns(morning) == (shown.size == 6)
-    } else {
-      expect not warns(morning)
-      expect shown.size < 6 or printed.ending_in(morning) is not :triumph | :invited
+    match event {
+      :morning(page, _) if day == 6 => {
+        expect not warns(page)
+        expect shown.size < 6 or printed.ending_in(page) is not :triumph | :invited
+      }
+      :morning(page, _) => {
+        shown.extend(chain.filter(incident => printed.tells_duchess_knows(page, day, incident)))
+        expect warns(page) == (shown.size == 6)
+      }
+      else => expect_warnings(edit sitting.game, shown, sitting.model)
     }
-  }
+  })
 
   shown.size == 6
 }
 
-fn Game.expect_warnings(edit self, shown: Set<Incident>, model: Model) {
-  expect @notebook.known_to_duchess == shown
+fn expect_warnings(edit game: Game, shown: Set<Incident>, model: Model) {
+  expect notebook_of(game).known_to_duchess == shown
   for incident in shown { expect model.people[0].feelings[incident].source is not none }
-  expect warns(@respond("notes")) == (shown.size == 6)
+  expect warns(game.respond("notes")) == (shown.size == 6)
   for guest in Guest.all {
-    sheet = @respond("write {guest.name}")
+    sheet = game.respond("write {guest.name}")
     is_hers = guest == :duchess and sheet.starts_with("You take a fresh sheet")
     expect warns(sheet) == (is_hers and shown.size == 6)
-    _ = @respond("burn")
+    _ = game.respond("burn")
   }
 }
 
 test "the warning comes just when the player has been shown all six" (
   seed: Int,
   recipe: List<Letter>,
-  does_ask: Bool,
 ) {
   set_time_limit(120s)
-  _ = check_warnings(seed, recipe, does_ask)
-  _ = check_warnings(seed, busy_week(seed), does_ask)
+  for plan in plans_for(seed, recipe) { _ = check_warnings(seed, plan) }
 }
 
 test "the warning is true and is never withdrawn, in three hundred busy weeks" {
   set_time_limit(120s)
   does_ask = each(false, true)
-  warned = List.filled_by(300, seed => check_warnings(seed, busy_week(seed), does_ask))
+  warned =
+    List.filled_by(300, seed => check_warnings(seed, plan_for(seed, busy_week(seed), does_ask)))
   expect warned.has(true) and warned.has(false)
 }

@@ -1,3 +1,6 @@
+import ./printed
+import ./typing { silent_week }
+
 test "the trousers come first, and every guest loses one thing" (seed: Int) {
   chain = Evening(seed).chain
   expect chain.size == 6 and chain[0] == :trousers
@@ -41,4 +44,14 @@ test "a recollection is only dull if the guest noticed just what was nearby" (se
       expect (evening.view(memory.guest, incident) is not none) == (incident.place == place)
     }
   }
+}
+
+test "the Duchess misses one where she would have noticed all six, but not her own" {
+  (seed, hers) = each((476, Incident.train), (928, Incident.bust), (1263, Incident.bust))
+  (_, some(truth)) = silent_week(seed).cut_text("ACTUALLY NOTICED") else panic("no last page")
+  noticed = Evening(seed).chain.filter(incident => {
+    printed.entry_in(truth, :duchess, incident) is "saw*" | "glimpsed*"
+  })
+
+  expect noticed.size == 5 and noticed.has(:trousers) and noticed.has(hers)
 }

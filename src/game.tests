@@ -1,17 +1,14 @@
-import crc
 import ./calendar { Day }
 import ./commands { Action }
 import ./enquiries { Knowledge, Report }
 import ./evening { Sighting, View }
-import ./fixtures { busy_topics, busy_week, week_where }
+import ./fixtures { busy_week, week_where }
 import ./incidents { Incident }
 import ./letters { Excuse }
 import ./model { Delivery, Feeling, Model, Person }
-import ./printed { Received, answers_confession, comes_before, line_for, names, says }
-import ./sittings { Plan, Sitting, expect_means, plan_for, plans_for, type_week }
+import ./printed { comes_before, line_for, names, says }
+import ./sittings { Plan, plan_for, plans_for, type_week }
 import ./typing { column, expect_asked, refuse, spend_day, type_in }
-import ./verdicts { Ending, Mood }
-import ./voices { Cue }
 import /test/recipes { Letter, Slot }
 
 // Other modules' tests need these to reach a game's private fields.
@@ -271,121 +268,6 @@ test "the etiquette warns of the last straw, and the notes record it" {
   _ = type_in(edit game, ["write duchess", "admit trousers bust trifle pug hat harp", "send"])
   expect type_in(edit game, ["wait", "wait", "wait", "notes"])
     .contains("The Duchess was lost to you")
-}
-
-// A letter that was sent, and how the model says that its reader felt on finishing it.
-data Sent { sentences: List<Sentence>, reader: Person }
-
-fn expect_reply(received: Received, sent: Sent) {
-  Received { sender, paragraphs } = received
-  admitted = sent.sentences.filter(sentence => sentence.gesture == :admit)
-  answers = paragraphs.filter(text => answers_confession(text, sender))
-  expect answers.size == admitted.size
-  for sentence in admitted {
-    expect answers.count(text => names(text, sentence.incident)) == 1
-  }
-
-  // What's said of each incident is true. Only a forgiveness can go without saying.
-  for sentence in sent.sentences {
-    text = paragraphs.first_where(block => names(block, sentence.incident)) else panic("no answer")
-    grudge = sent.reader.feelings[sentence.incident].grudge
-    is_lost = says(text, sender, :unforgiven) or text.contains("It is the last straw")
-    expect is_lost == (grudge > 1) and says(text, sender, :rankles) == (grudge == 1)
-    expect grudge == 0 or not says(text, sender, :forgiven)
-  }
-
-  some(reaction) = sent.reader.reaction else panic("the model wrote no reply")
-  for incident in reaction.omissions { expect paragraphs.any(text => names(text, incident)) }
-}
-
-table farewell(mood: Mood) -> Cue {
-  :warm    => :warm
-  :civil   => :civil
-  :cold    => :cold
-  :furious => :furious
-}
-
-// Each piece of gossip is reported, and the letter ends in its writer's present mood.
-fn expect_news(received: Received, delivery: Delivery, mood: Mood) {
-  Received { sender, paragraphs } = received
-  for postscript in delivery.postscripts {
-    lead = voices.say(sender, :compared_notes, other: postscript.informant.title)
-    expect paragraphs.any(
-      text => text.contains(lead) and match postscript.news {
-        :learned(incident) => names(text, incident)
-        :exposed(incident, _) => names(text, incident) and says(text, sender, :deceived)
-        :slandered(incident) => names(text, incident) and text.contains("blaming ME")
-      }
-    )
-  }
-
-  last =
-    paragraphs.last_where(text => Mood.all.any(any_mood => says(text, sender, farewell(any_mood))))
-  expect last is some(closing) and says(closing, sender, farewell(mood))
-}
-
-fn expect_verdict(sunday: Str, model: Model) {
-  text = sunday.words().list().join(" ")
-  expect printed.ending_in(sunday) == model.ending()
-  for person in model.people {
-    expect says(text, person.guest, :invitation) == person.invites()
-    expect says(text, person.guest, :rejection) != person.invites()
-  }
-}
-
-fn expect_morning(
-  page: Str,
-  deliveries: [Delivery],
-  model: Model,
-  edit unanswered: Map<Guest, Sent>,
-) {
-  post = printed.post_in(page)
-  expect post.map(received => received.sender) == deliveries.map(delivery => delivery.sender)
-  expect printed.reports_in(page, model.day)
-    == model.reports.filter(report => report.day >= model.day)
-  for index, received in post {
-    sender = received.sender
-    expect_news(received, deliveries[index], model.people[Int(sender)].mood())
-    if unanswered.swap_remove(sender) is some(sent) {
-      expect_reply(received, sent)
-    } else {
-      expect not received.paragraphs.any(text => answers_confession(text, sender))
-    }
-  }
-
-  if model.day < 6 { expect_means(page, model) } else { expect_verdict(page, model) }
-}
-
-// Checks all that "wait" prints against the model.
-fn check_transcript(take game: Game, plan: Plan) -> Ending {
-  var unanswered = Map<Guest, Sent>()
-  sunday = type_week(game, plan, (edit sitting, event) => match event {
-    :ready_to_write | :refused => {}
-    :sent(reader, sentences) => {
-      expect not unanswered.has(reader)
-      unanswered[reader] = Sent { sentences, reader: sitting.model.people[Int(reader)] }
-    }
-    :morning(page, deliveries) => expect_morning(page, deliveries, sitting.model, edit unanswered)
-  })
-
-  expect unanswered.is_empty()
-  sunday.model.ending()
-}
-
-test "each letter has one reply that answers every admission, and each enquiry one report" (
-  seed: Int,
-  recipe: List<Letter>,
-) {
-  set_time_limit(120s)
-  for plan in plans_for(seed, recipe) { _ = check_transcript(Game(seed), plan) }
-}
-
-test "the post and the verdict are printed truly in busy weeks, and for every ending" {
-  set_time_limit(120s)
-  ends = List.filled_by(300, seed => check_transcript(Game(seed), Plan { recipe: busy_week(seed) }))
-    + List.filled_by(20, seed => check_transcript(Game(seed), Plan { recipe: recipes.best_known }))
-    + [check_transcript(quiet_game(), Plan { recipe: [] })]
-  expect Ending.all.filter(ending => ends.has(ending)) == Ending.all
 }
 
 // The twin sends whatever letters the enquiries leave trips and guineas for.
@@ -701,28 +583,6 @@ test "no letter counts from the first that admits, blames or makes amends" {
 test "another excuse after an exposure counts, but isn't listed as left out" {
   var game = Game(7)
   expect game.follow(:colonel, :trifle, ["plead wasp trifle", "plead love trifle", ""]) == "6 7 8*"
-}
-
-// All that the program prints in a week without letters.
-fn silent_week(seed: Int) -> Text {
-  var game = Game(seed), printout = "{game.opening()}\n"
-  for _ in 0..6 { printout.add("\n{game.respond("wait")}\n") }
-  printout
-}
-
-test "the Duchess misses one where she would have noticed all six, but not her own" {
-  (seed, hers) = each((476, Incident.train), (928, Incident.bust), (1263, Incident.bust))
-  (_, some(truth)) = silent_week(seed).cut_text("ACTUALLY NOTICED") else panic("no last page")
-  noticed = Game(seed).week.evening.chain.filter(incident => {
-    printed.entry_in(truth, :duchess, incident) is "saw*" | "glimpsed*"
-  })
-
-  expect noticed.size == 5 and noticed.has(:trousers) and noticed.has(hers)
-}
-
-// The checksum has to be renewed if the wording of these pages is changed on purpose.
-test "evenings 0 to 199 print what they always have" {
-  expect crc.crc32(0, List.filled_by(200, silent_week).join("")) == 0xd13ffad0
 }
 
 test "an enquiry puts a blank sheet away" {

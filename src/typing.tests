@@ -37,3 +37,10 @@ pub fn column(edit game: Game, guest: Guest) -> Text {
   notes = game.respond("notes")
   week_of(game).evening.chain.map(incident => printed.entry_in(notes, guest, incident)).join(" ")
 }
+
+// All that the program prints in a week without letters.
+pub fn silent_week(seed: Int) -> Text {
+  var game = Game(seed), printout = "{game.opening()}\n"
+  for _ in 0..6 { printout.add("\n{game.respond("wait")}\n") }
+  printout
+}

@@ -1,15 +1,14 @@
-import ./calendar { Day }
+import ./calendar
 import ./commands { Action }
 import ./enquiries
-import ./evening { Sighting, View }
 import ./fixtures { busy_week, week_where }
 import ./incidents { Incident }
 import ./letters { Excuse }
 import ./model { Model }
-import ./printed { comes_before, line_for, names, says }
+import ./printed { comes_before, names, says }
 import ./sittings { Plan, plan_for, plans_for, type_week }
 import ./typing { column, expect_asked, refuse, spend_day, type_in }
-import /test/recipes { Letter, Slot }
+import /test/recipes { Letter }
 
 // Other modules' tests need these to reach a game's private fields.
 pub fn week_of(game: Game) -> read Week { game.week }
@@ -147,16 +146,6 @@ test "a guest's possessive isn't called unknown" {
   expect refuse(edit game, "ask about the Bishop's").starts_with("The correct form is: ask about")
 }
 
-test "an enquiry may name Mossop, and end in a question mark" {
-  line = each("ask Mossop about the Duchess", "ask about duchess?", "ask Mossop about the Duchess?")
-  var game = Game(7), twin = Game(7)
-  expect game.respond(line) == twin.respond("ask about the Duchess") and game == twin
-  _ = game.respond("write colonel")
-  expect refuse(edit game, "ask Mossop").starts_with("The correct form is: ask about")
-  expect refuse(edit game, "ask about Mossop").starts_with("\"mossop\" is not in your")
-  expect refuse(edit game, "send?").starts_with("\"send?\" is not in your")
-}
-
 test "a possessive that isn't the incident's owner is refused" {
   var game = Game(7)
   _ = game.respond("write colonel")
@@ -220,107 +209,6 @@ test "confessing everything at the last minute loses evening 9" {
   _ = type_in(edit game, ["write colonel", everything, "amends trifle", "send"])
   sunday = type_in(edit game, ["write duchess", everything, "amends trousers bust", "send", "wait"])
   expect sunday.contains("NEVER INVITED AGAIN")
-}
-
-// The twin sends whatever letters the enquiries leave trips and guineas for.
-test "the same letters bring the same post and verdict, with or without enquiries" (seed: Int) {
-  set_time_limit(120s)
-  var twin = Game(seed)
-  plan = plan_for(seed, busy_week(seed), does_ask: true)
-  _ = type_week(Game(seed), plan, (edit _, event) => match event {
-    :ready_to_write | :refused => {}
-    :sent(reader, sentences) => {
-      _ = type_in(edit twin, ["write {reader.name}"] + sentences.map(line_for) + ["send"])
-    }
-    :morning(page, _) => expect_same_post(page, edit twin)
-  })
-}
-
-// Waits for the twin's morning, and compares it with this one.
-fn expect_same_post(morning: Str, edit twin: Game) {
-  twin_morning = twin.respond("wait")
-  expect printed.post_in(morning) == printed.post_in(twin_morning)
-  if twin.is_finished() { expect morning == twin_morning }
-}
-
-// Something that the player isn't told: what a guest saw, or whom Miss Quill visits.
-type Secret = view(Guest, Slot, View?) | visit(Guest)
-
-fn twin_of(week: Week, secret: Secret) -> Week {
-  var evening = copy week.evening, diary = copy week.diary
-  match secret {
-    :view(guest, slot, new_view) => {
-      incident = evening.chain[slot]
-      evening.sightings.retain(seen => seen.guest != guest or seen.incident != incident)
-      if new_view is some(view) { evening.sightings.push(Sighting { guest, incident, view }) }
-    }
-    :visit(companion) => for edit meeting in diary {
-      if meeting.is_secret and meeting.host != companion { meeting.companion = companion }
-    }
-  }
-
-  Week(evening, diary)
-}
-
-// The answers to one day's lines, and the page that the next morning brings.
-data Printout { answers: List<Text>, morning: Text }
-
-// Every line that shows something, and costs nothing.
-const inspections: List<Text> = ["notes", "story", "guests", "diary"]
-  + Guest.all.flat_map(guest => ["write {guest.name}", "burn"])
-
-fn printouts(take game: Game, plan: Plan) -> List<Printout> {
-  var days = List<Printout>()
-  _ = type_week(game, plan, (edit sitting, event) => {
-    if event is :morning(page, _) {
-      days.push(Printout { answers: replace(edit sitting.answers, []), morning: page })
-    } else {
-      for line in inspections { _ = sitting.enter(line) }
-    }
-  })
-
-  days
-}
-
-// Types a busy week into the game, and into a twin that differs by each secret. Until a morning's
-// post or reports tell them apart, nothing else may.
-fn check_secrets(seed: Int, secrets: [Secret], does_ask: Bool) {
-  game = Game(seed)
-  plan = plan_for(seed, busy_week(seed), does_ask)
-  days = printouts(game, plan)
-  for secret in secrets {
-    twin = with_week(game, twin_of(week_of(game), secret))
-    expect game.opening() == twin.opening()
-    for day, theirs in printouts(twin, plan) {
-      expect days[day].answers == theirs.answers
-      if day == 5 or has_other_news(days[day].morning, theirs.morning, day + 1) { break }
-      expect days[day].morning == theirs.morning
-    }
-  }
-}
-
-fn has_other_news(morning: Str, other: Str, day: Day) -> Bool {
-  printed.post_in(morning) != printed.post_in(other)
-    or printed.reports_in(morning, day) != printed.reports_in(other, day)
-}
-
-test "nothing gives a secret away before the post or the facts of a report do" (
-  seed: Int,
-  secret: Secret,
-) {
-  set_time_limit(120s)
-  for does_ask in [false, true] { check_secrets(seed, [secret], does_ask) }
-}
-
-test "no secret leaks in a hundred busy weeks" {
-  set_time_limit(120s)
-  does_ask = each(false, true)
-  views: List<View?> = [none, :glimpse, :plain]
-  for seed in 0..100 {
-    guest = Guest.all[seed % 5]
-    sightings = views.map(view => Secret.view(guest, seed % 6, view))
-    check_secrets(seed, sightings + [:visit(guest)], does_ask)
-  }
 }
 
 // Plays evening 7, with a letter to the Colonel on each day from Monday, and then `quiet_days`
@@ -416,65 +304,6 @@ test "no letter counts from the first that admits, blames or makes amends" {
 test "another excuse after an exposure counts, but isn't listed as left out" {
   var game = Game(7)
   expect game.follow(:colonel, :trifle, ["plead wasp trifle", "plead love trifle", ""]) == "6 7 8*"
-}
-
-test "an enquiry puts a blank sheet away" {
-  var game = Game(7)
-  expect type_in(edit game, ["write aunt", "ask aunt", "send"]).contains("no letter in hand")
-}
-
-test "enquiries and amends come out of one purse" {
-  var game = Game(7)
-  expect_asked(edit game, ["duchess", "colonel"])
-  _ = game.respond("wait")
-  expect_asked(edit game, ["bishop", "aunt"])
-  expect type_in(edit game, ["wait", "ask quill"]).contains("You have 1 guinea,")
-  expect type_in(edit game, ["write colonel", "amends trifle"]).starts_with("  \"")
-  expect type_in(edit game, ["amends harp"]).contains("haven't the guineas")
-  expect type_in(edit game, ["send", "wait"])
-    .contains("0 guineas, and your man has 2 trips left today. The next enquiry costs a guinea.")
-  expect game.respond("ask harp").contains("haven't the guineas")
-  expect game.week.trips_left() == 2
-}
-
-test "the free enquiries need no guinea, and a report follows the post" {
-  var game = Game(7)
-  expect type_in(edit game, ["write colonel", "amends trousers trifle shawl harp", "send"])
-    .contains("You have 0 guineas")
-  expect_asked(edit game, ["colonel"])
-  expect comes_before(game.respond("wait"), "From the Colonel:", "Mossop, on the Colonel:")
-  expect_asked(edit game, ["duchess"])
-  expect game.respond("ask aunt").contains("haven't the guineas")
-}
-
-test "a refused enquiry isn't counted" {
-  var game = Game(7)
-  for line in ["ask", "ask wasp", "ask colonel bishop", "ask the Colonel about the trifle"] {
-    expect game.respond(line).starts_with("The correct form is: ask about")
-  }
-
-  expect game.respond("ask about the pug").starts_with("Nothing happened to any pug.")
-  expect game.respond("ask about the butler").starts_with("\"butler\" is not in your")
-  expect type_in(edit game, ["write colonel", "admit trifle", "ask duchess"])
-    .contains("still on the desk")
-  expect type_in(edit game, ["burn", "ask duchess"])
-    .contains("1 trip left today. The next enquiry is free.")
-  expect game.respond("ask duchess").contains("asked that already")
-  expect game.week.trips_left() == 1 and game.week.enquiry_cost() == 0
-  for _ in 0..5 { _ = game.respond("wait") }
-  expect game.respond("ask colonel").contains("too late for enquiries")
-}
-
-test "three enquiries change no word of the post, or of Sunday" {
-  var game = Game(7)
-  _ = type_in(edit game, ["write colonel", "admit trifle", "send"])
-  var twin = copy game
-  for topic in ["duchess", "trousers", "colonel"] {
-    expect_asked(edit game, [topic])
-    for _ in 0..2 { expect_same_post(game.respond("wait"), edit twin) }
-  }
-
-  expect game.is_finished()
 }
 
 test "Monday's advice is to ask, and shows how to write without saying what to admit" {

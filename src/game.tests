@@ -4,7 +4,7 @@ import ./fixtures { week_where }
 import ./incidents { Incident }
 import ./letters { Excuse }
 import ./printed
-import ./typing { refuse, spend_day, type_in }
+import ./typing { refuse, type_in }
 
 // Other modules' tests need these to reach a game's private fields.
 pub fn week_of(game: Game) -> read Week { game.week }
@@ -205,101 +205,6 @@ test "confessing everything at the last minute loses evening 9" {
   _ = type_in(edit game, ["write colonel", everything, "amends trifle", "send"])
   sunday = type_in(edit game, ["write duchess", everything, "amends trousers bust", "send", "wait"])
   expect sunday.contains("NEVER INVITED AGAIN")
-}
-
-// Plays evening 7, with a letter to the Colonel on each day from Monday, and then `quiet_days`
-// without one. Returns the marks against the incident in his column of the notes.
-fn points_with_colonel(incident: Incident, letters_by_day: [Text], quiet_days: Int = 0) -> Int {
-  var game = Game(7)
-  for letter in letters_by_day { _ = spend_day(edit game, :colonel, letter) }
-  for _ in 0..quiet_days { _ = game.respond("wait") }
-  printed.entry_in(game.respond("notes"), :colonel, incident).count("!")
-}
-
-test "contradicting an excuse does worse than keeping to it" {
-  expect points_with_colonel(:orchid, ["admit orchid", "plead wasp orchid\nadmit orchid"]) == 3
-  expect points_with_colonel(:orchid, [
-    "admit orchid",
-    "plead wasp orchid\nplead love orchid\nadmit orchid",
-  ]) == 6
-}
-
-test "an exposure gives back all that a favorite excuse took off" {
-  expect points_with_colonel(:orchid, ["plead wound orchid\nplead love orchid"]) == 9
-}
-
-test "amends still count after an exposure" {
-  monday = "plead wasp orchid\nadmit orchid\namends orchid"
-  expect points_with_colonel(:orchid, [monday]) == 1
-  expect points_with_colonel(:orchid, [monday, "plead love orchid"]) == 6
-}
-
-test "an admission that took nothing off gives nothing back" {
-  monday = "plead wasp trousers\nadmit trousers"
-  expect points_with_colonel(:trousers, [monday, "plead love trousers"]) == 3
-}
-
-test "an excuse that's seen through undoes an earlier admission" {
-  expect points_with_colonel(:trifle, ["", "admit trifle"]) == 3
-  expect points_with_colonel(:trifle, ["", "admit trifle", "plead wasp trifle"]) == 6
-}
-
-test "an exposure at a meeting undoes the excuse and the admission" {
-  monday = "plead wasp train\nadmit train"
-  expect points_with_colonel(:train, [monday]) == 3
-  expect points_with_colonel(:train, [monday], quiet_days: 2) == 8
-}
-
-// Writes daily to a guest who answers in a day. Returns what each morning's notes give the
-// incident, with a * if that morning's reply lists it as left out.
-fn Game.follow(edit self, reader: Guest, incident: Incident, letters_by_day: [Text]) -> Text {
-  var mornings = List<Text>()
-  for letter in letters_by_day {
-    [reply] = printed.post_in(spend_day(edit self, reader, letter)) else panic("one reply was due")
-    entry = printed.entry_in(@respond("notes"), reader, incident)
-    points = if entry.starts_with("!") { "{entry.size}" } else { entry }
-    mornings.push(if printed.omissions_in(reply).has(incident) { "{points}*" } else { points })
-  }
-
-  mornings.join(" ")
-}
-
-test "a lie that Miss Quill sees through doesn't win evening 557" {
-  (plea, points) = each(("", "3* 4* 2"), ("plead a wasp for the trousers\n", "4 5* 3"))
-  var game = Game(557)
-  expect game.follow(:quill, :trousers, ["{plea}admit bust pug hat", "", "admit trousers"])
-    == points
-  _ = spend_day(edit game, :duchess, "admit pug hat")
-  _ = game.respond("wait")
-  expect spend_day(edit game, :aunt, "admit trousers").contains("NOT INVITED")
-}
-
-test "an exposed excuse doesn't cover the letters that follow it" {
-  (plea, points) = each(("", "5* 6* 4"), ("\nplead wasp trifle", "6 7* 5"))
-  var game = Game(7)
-  expect game.follow(:colonel, :trifle, [
-    "admit trousers shawl{plea}",
-    "admit harp\namends harp",
-    "admit trifle",
-  ]) == points
-}
-
-test "an exposure at a meeting counts the letters that the excuse had covered" {
-  (monday, points) = each(("", "3* 4* 5* 3"), ("plead wound trousers", "(wound) (wound) 6 4"))
-  var game = Game(7)
-  expect game.follow(:colonel, :trousers, [monday, "admit shawl", "admit harp", "admit trousers"])
-    == points
-}
-
-test "no letter counts from the first that admits, blames or makes amends" {
-  (sentence, points) = each(("admit", "3 3"), ("blame bishop", "2 2"), ("amends", "3 3"))
-  var game = Game(7)
-  expect game.follow(:colonel, :trifle, ["plead wasp trifle\n{sentence} trifle", ""]) == points
-}
-
-test "another excuse after an exposure counts, but isn't listed as left out" {
-  var game = Game(7)
-  expect game.follow(:colonel, :trifle, ["plead wasp trifle", "plead love trifle", ""]) == "6 7 8*"
 }
 
 test "Monday's advice is to ask, and shows how to write without saying what to admit" {

@@ -1,4 +1,5 @@
 import ./fixtures { letter_of }
+import ./printed
 
 test "commands may be terse, or in something like English" {
   expect parse("write aunt") == :write(:aunt)
@@ -35,15 +36,11 @@ test "nothing is guessed" {
   expect parse(line) fails :usage(_)
 }
 
-test "every sentence can be typed" (sentence: Sentence) {
-  words = match sentence.gesture {
-    :admit => "admit"
-    :excuse(excuse) => "excuse {excuse.name}"
-    :blame(guest) => "blame {guest.name}"
-    :amends => "amends"
-  }
-
-  expect parse("{words} {sentence.incident.name}") == :add([sentence])
+test "every sentence can be typed, with its nouns in either order" (sentence: Sentence) {
+  line = printed.line_for(sentence)
+  (verb, some(nouns)) = line.cut(' ') else panic("it names an incident")
+  expect parse(line) == :add([sentence])
+  expect parse("{verb} {nouns.words().list().reversed().join(" ")}") == :add([sentence])
 }
 
 const small_words: List<Text> =

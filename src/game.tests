@@ -1,8 +1,7 @@
+// The writing desk: composing a letter, and how a line is refused. Other subjects that are tested
+// through the game have files of their own, which AGENTS.md lists.
 import ./commands { Action }
-import ./enquiries
 import ./fixtures { week_where }
-import ./incidents { Incident }
-import ./letters { Excuse }
 import ./printed
 import ./typing { refuse, type_in }
 
@@ -14,6 +13,15 @@ pub fn game_of(take week: Week) -> Game { Game { seed: 0, week } }
 
 // Nobody noticed anything.
 pub fn quiet_game() -> Game { game_of(week_where([], :aunt, :quill)) }
+
+test "Monday's advice is to ask, and shows how to write without saying what to admit" {
+  page = Game(7).opening().replace("\n", " ")
+  for line in ["ask about the Duchess", "write colonel", "admit", "send"] {
+    expect page.contains("\"{line}\"")
+  }
+
+  expect not page.contains("admit trousers")
+}
 
 test "a letter is composed, corrected, sent and answered" {
   var game = quiet_game()
@@ -30,6 +38,46 @@ test "a burned letter costs nothing" {
   var game = quiet_game()
   _ = type_in(edit game, ["write aunt", "amends hat pug", "burn"])
   expect game == quiet_game()
+}
+
+test "a line adds and prints just the sentences that are new" {
+  verb = each("admit", "plead a wasp for", "blame the Bishop for", "amends for")
+  var game = Game(7)
+  _ = type_in(edit game, ["write colonel", "{verb} trifle"])
+  var twin = copy game
+  line = "{verb} {each("the trifle and the harp", "harp trifle harp")}"
+  expect game.respond(line) == twin.respond("{verb} harp") and game == twin
+  expect refuse(edit game, line) == "The letter says that already. "
+  expect refuse(edit game, "{verb} trifle pug").starts_with("Nothing happened to any pug.")
+  expect refuse(edit game, "{verb} trifle shawl pug").starts_with("Nothing happened to any pug.")
+}
+
+test "only new amends need more guineas" {
+  var game = Game(7)
+  _ = type_in(edit game, ["write colonel", "admit trifle harp", "amends trousers train trifle"])
+  expect refuse(edit game, "amends trifle shawl harp").contains("haven't the guineas")
+  expect game.respond("amends trifle harp")
+    == quoted(Sentence { incident: :harp, gesture: :amends }, :colonel)
+  expect type_in(edit game, ["send"]).contains("You have 0 guineas")
+}
+
+test "a name as the game prints it, or with its owner, adds the same sentence as the short one" {
+  (long, short) = each(
+    ("admit Her Grace's train", "admit train"),
+    ("admit Aunt Lavinia's Kashmir shawl", "admit shawl"),
+    ("plead a hopeless love for the harp", "plead love harp"),
+    ("blame Colonel Thrupp for the regimental trifle", "blame colonel trifle"),
+    ("admit my trousers", "admit trousers"),
+    ("admit Thrupp's trifle and harp", "admit trifle harp"),
+    ("admit Lavinia's shawl", "admit shawl"),
+    ("admit the Bishop's old orchid", "admit orchid"),
+  )
+
+  begin = each("write bishop", "write colonel")
+  var game = Game(7), twin = Game(7)
+  answer = type_in(edit game, [begin, long])
+  expect answer.starts_with("  \"") and answer == type_in(edit twin, [begin, short])
+  expect game == twin
 }
 
 test "a refusal says why, and changes nothing" {
@@ -62,36 +110,6 @@ test "a refusal says why, and changes nothing" {
   expect refuse(edit game, line).contains(answer)
 }
 
-test "a name as the game prints it, or with its owner, adds the same sentence as the short one" {
-  (long, short) = each(
-    ("admit Her Grace's train", "admit train"),
-    ("admit Aunt Lavinia's Kashmir shawl", "admit shawl"),
-    ("plead a hopeless love for the harp", "plead love harp"),
-    ("blame Colonel Thrupp for the regimental trifle", "blame colonel trifle"),
-    ("admit my trousers", "admit trousers"),
-    ("admit Thrupp's trifle and harp", "admit trifle harp"),
-    ("admit Lavinia's shawl", "admit shawl"),
-    ("admit the Bishop's old orchid", "admit orchid"),
-  )
-
-  begin = each("write bishop", "write colonel")
-  var game = Game(7), twin = Game(7)
-  answer = type_in(edit game, [begin, long])
-  expect answer.starts_with("  \"") and answer == type_in(edit twin, [begin, short])
-  expect game == twin
-}
-
-test "a line with a word too many is refused for that word" {
-  (line, answer) = each(
-    ("admit Aunt Lavinia's best shawl", "\"best\" is not in your Complete Letter-Writer."),
-    ("send Her Grace's letter", "The correct form is: send"),
-  )
-
-  var game = Game(7)
-  _ = game.respond("write bishop")
-  expect refuse(edit game, line).starts_with(answer)
-}
-
 test "a harmless line doesn't send, burn, wait or quit" {
   var game = Game(7)
   _ = type_in(edit game, ["wait", "wait", "wait", "wait", "wait", "write duchess"])
@@ -112,25 +130,15 @@ test "a harmless line doesn't send, burn, wait or quit" {
   expect game.respond("sleep on it").starts_with("=== SUNDAY")
 }
 
-test "a line adds and prints just the sentences that are new" {
-  verb = each("admit", "plead a wasp for", "blame the Bishop for", "amends for")
-  var game = Game(7)
-  _ = type_in(edit game, ["write colonel", "{verb} trifle"])
-  var twin = copy game
-  line = "{verb} {each("the trifle and the harp", "harp trifle harp")}"
-  expect game.respond(line) == twin.respond("{verb} harp") and game == twin
-  expect refuse(edit game, line) == "The letter says that already. "
-  expect refuse(edit game, "{verb} trifle pug").starts_with("Nothing happened to any pug.")
-  expect refuse(edit game, "{verb} trifle shawl pug").starts_with("Nothing happened to any pug.")
-}
+test "a line with a word too many is refused for that word" {
+  (line, answer) = each(
+    ("admit Aunt Lavinia's best shawl", "\"best\" is not in your Complete Letter-Writer."),
+    ("send Her Grace's letter", "The correct form is: send"),
+  )
 
-test "only new amends need more guineas" {
   var game = Game(7)
-  _ = type_in(edit game, ["write colonel", "admit trifle harp", "amends trousers train trifle"])
-  expect refuse(edit game, "amends trifle shawl harp").contains("haven't the guineas")
-  expect game.respond("amends trifle harp")
-    == quoted(Sentence { incident: :harp, gesture: :amends }, :colonel)
-  expect type_in(edit game, ["send"]).contains("You have 0 guineas")
+  _ = game.respond("write bishop")
+  expect refuse(edit game, line).starts_with(answer)
 }
 
 test "a guest's possessive isn't called unknown" {
@@ -145,49 +153,37 @@ test "a guest's possessive isn't called unknown" {
 test "a possessive that isn't the incident's owner is refused" {
   var game = Game(7)
   _ = game.respond("write colonel")
-  _ = refuse(
-    edit game,
-    each(
-      "ask about the Duchess's orchid",
-      "ask about the Duchess's and the train",
-      "admit the harp's and the trifle",
-      "admit the Bishop's trifle",
-      "admit the butler's harp",
-      "admit Grace's train",
-      "admit Laviniaa's shawl",
-      "admit the Duchess's trousers",
-    ),
+  line = each(
+    "ask about the Duchess's orchid",
+    "ask about the Duchess's and the train",
+    "admit the harp's and the trifle",
+    "admit the Bishop's trifle",
+    "admit the butler's harp",
+    "admit Grace's train",
+    "admit Laviniaa's shawl",
+    "admit the Duchess's trousers",
   )
+
+  _ = refuse(edit game, line)
 }
 
-type Step =
-  | act(Action)
-  | begin(Guest)
-  | own_up(Incident)
-  | plead(Incident, Excuse)
-  | accuse(Incident, Guest)
-  | pay(Incident)
-  | enquire(Topic)
-  | noise(Text)
+type Step = act(Action) | begin(Guest) | add(List<Sentence>) | enquire(Topic) | noise(Text)
 
-fn Step.line(self) -> Text {
+fn Step.lines(self) -> List<Text> {
   match self {
-    :act(action) => action.name
-    :begin(guest) => "write {guest.name}"
-    :own_up(incident) => "admit {incident.name}"
-    :plead(incident, excuse) => "excuse {incident.name} {excuse.name}"
-    :accuse(incident, guest) => "blame {guest.name} {incident.name}"
-    :pay(incident) => "amends {incident.name}"
-    :enquire(topic) => "ask {printed.name_of(topic)}"
-    :noise(text) => text
+    :act(action) => [action.name]
+    :begin(guest) => ["write {guest.name}"]
+    :add(sentences) => sentences.map(printed.line_for)
+    :enquire(topic) => ["ask {printed.name_of(topic)}"]
+    :noise(text) => [text]
   }
 }
 
 test "every line is answered, and the week can always be finished" (seed: Int, steps: List<Step>) {
   var game = Game(seed)
-  for step in steps {
+  for line in steps.flat_map(step => step.lines()) {
     if game.is_finished() { return }
-    expect game.respond(step.line()).ends_with("\n")
+    expect game.respond(line).ends_with("\n")
   }
 
   for line in ["send", "wait", "wait", "wait", "wait", "wait", "wait"] {
@@ -195,23 +191,4 @@ test "every line is answered, and the week can always be finished" (seed: Int, s
   }
 
   expect game.is_finished()
-}
-
-test "confessing everything at the last minute loses evening 9" {
-  everything = "admit trousers bust trifle shawl hat harp"
-  var game = Game(9)
-  _ = type_in(edit game, ["wait", "wait", "wait", "wait"])
-  _ = type_in(edit game, ["write quill", everything, "amends harp", "send", "wait"])
-  _ = type_in(edit game, ["write colonel", everything, "amends trifle", "send"])
-  sunday = type_in(edit game, ["write duchess", everything, "amends trousers bust", "send", "wait"])
-  expect sunday.contains("NEVER INVITED AGAIN")
-}
-
-test "Monday's advice is to ask, and shows how to write without saying what to admit" {
-  page = Game(7).opening().replace("\n", " ")
-  for line in ["ask about the Duchess", "write colonel", "admit", "send"] {
-    expect page.contains("\"{line}\"")
-  }
-
-  expect not page.contains("admit trousers")
 }

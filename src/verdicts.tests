@@ -4,6 +4,7 @@ import ./game { Game }
 import ./letters { Excuse, Sentence }
 import ./player
 import ./printed
+import ./typing { type_in }
 import /test/recipes { Letter, Slot, evening_count, wins }
 
 type Strategy = silence | confess_all | excuse_all | thoughtful | inquisitive
@@ -100,6 +101,16 @@ test "confessing everything at the last minute seldom wins, whoever is chosen" {
   on_monday = rest.map(guest => everything(monday, guest, []))
   expect wins(last_minute(first, second)) <= 20
   expect wins(on_monday + last_minute(first, second)) <= 20
+}
+
+test "confessing everything at the last minute loses evening 9" {
+  everything = "admit trousers bust trifle shawl hat harp"
+  var game = Game(9)
+  _ = type_in(edit game, ["wait", "wait", "wait", "wait"])
+  _ = type_in(edit game, ["write quill", everything, "amends harp", "send", "wait"])
+  _ = type_in(edit game, ["write colonel", everything, "amends trifle", "send"])
+  sunday = type_in(edit game, ["write duchess", everything, "amends trousers bust", "send", "wait"])
+  expect sunday.contains("NEVER INVITED AGAIN")
 }
 
 test "confessing everything and adding blame wins less often than thought" {

@@ -241,16 +241,10 @@ fn check_exposures(week: Week) -> Int {
 
 // Does so before each afternoon's meeting.
 fn check_exposures_all_week(seed: Int, recipe: [Letter]) -> Int {
-  var week = Week.of_seed(seed), count = 0
-  while not week.is_over() {
-    for letter in recipe.filter(each_one => each_one.day == week.day) {
-      sentences = letter.worded_for(week.evening.chain)
-      if week.refusal(letter.reader, sentences) is none { week.post(letter.reader, sentences) }
-    }
-
-    count += check_exposures(week)
-    _ = week.next_day()
-  }
+  var count = 0
+  _ = recipes.play_watched(recipe, Week.of_seed(seed), (week, stage) => {
+    if stage == :before_meeting { count += check_exposures(week) }
+  })
 
   count
 }
@@ -273,17 +267,10 @@ fn expect_lie_has_not_paid(deceived: Mind, honest: Mind, incident: Incident) {
 
 // The guest's mind after each of the week's letters and meetings.
 fn history(seed: Int, recipe: [Letter], guest: Guest) -> List<Mind> {
-  var week = Week.of_seed(seed), states = List<Mind>()
-  while not week.is_over() {
-    for letter in recipe.filter(each_one => each_one.day == week.day) {
-      sentences = letter.worded_for(week.evening.chain)
-      if week.refusal(letter.reader, sentences) is none { week.post(letter.reader, sentences) }
-      states.push(week.mind(guest))
-    }
-
-    _ = week.next_day()
-    states.push(week.mind(guest))
-  }
+  var states = List<Mind>()
+  _ = recipes.play_watched(recipe, Week.of_seed(seed), (week, stage) => {
+    if stage != :before_meeting { states.push(week.mind(guest)) }
+  })
 
   states
 }

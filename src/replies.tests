@@ -1,8 +1,9 @@
 import ./calendar { Meeting }
 import ./fixtures { evening_where, letter_of, week_where }
-import ./letters { Gesture, Sentence }
+import ./letters { Sentence }
 import ./printed
 import ./weeks { Week }
+import /test/recipes { Letter }
 
 fn unwrapped(mail: Mail) -> List<Text> {
   var asides = Asides()
@@ -57,18 +58,16 @@ fn addresses(paragraph_text: Str, guest: Guest, incident: Incident) -> Bool {
   printed.names(paragraph_text, incident) and printed.answers_confession(paragraph_text, guest)
 }
 
-type Slot = Int where 0 <= it < 6
-data Draft { reader: Guest, sentences: List<(Slot, Gesture)> }
-
+// A list is drawn for each day, to crowd the week, so the day that's drawn with a letter isn't
+// used.
 test "every letter gets one reply, whose words address every admission" (
   seed: Int,
-  days: [List<Draft>; 6],
+  days: [List<Letter>; 6],
 ) {
   var week = Week.of_seed(seed), unanswered = Map<Guest, List<Sentence>>()
   for drafts in days {
     for draft in drafts {
-      letter =
-        letter_of(draft.sentences.map(((slot, gesture)) => (week.evening.chain[slot], gesture)))
+      letter = draft.worded_for(week.evening.chain)
       week.post(draft.reader, letter) catch _ { continue }
       expect not unanswered.has(draft.reader)
       unanswered[draft.reader] = letter

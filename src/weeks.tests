@@ -159,14 +159,11 @@ fn play_both(seed: Int, recipe: [Letter], does_ask: Bool = false) -> List<Delive
   all_post
 }
 
-test "any week agrees with the model" (seed: Int, recipe: List<Letter>) {
-  _ = play_both(seed, recipe)
-  _ = play_both(seed, busy_week(seed))
-}
-
-test "any week with enquiries agrees with the model" (seed: Int, recipe: List<Letter>) {
-  _ = play_both(seed, recipe, does_ask: true)
-  _ = play_both(seed, busy_week(seed), does_ask: true)
+test "any week agrees with the model, with or without enquiries" (seed: Int, recipe: List<Letter>) {
+  for does_ask in [false, true] {
+    _ = play_both(seed, recipe, does_ask)
+    _ = play_both(seed, busy_week(seed), does_ask)
+  }
 }
 
 test "the best recipes agree with the model" {

@@ -19,19 +19,29 @@ pub fn Letter.worded_for(self, chain: [Incident]) -> List<Sentence> {
   @sentences.map(((slot, gesture)) => Sentence { incident: chain[slot], gesture })
 }
 
-// A letter that the post refuses is left unsent.
-pub fn play(recipe: [Letter], take week: Week) -> Week {
+// When a week that's being played can be looked at.
+pub type Stage = after_letter | before_meeting | next_morning
+
+// A letter that the post refuses is left unsent, and is still followed by a call to `watch`.
+pub fn play_watched(recipe: [Letter], take week: Week, watch: fn(Week, Stage)) -> Week {
   while not week.is_over() {
     for letter in recipe {
       if letter.day != week.day { continue }
       sentences = letter.worded_for(week.evening.chain)
       if week.refusal(letter.reader, sentences) is none { week.post(letter.reader, sentences) }
+      watch(week, :after_letter)
     }
 
+    watch(week, :before_meeting)
     _ = week.next_day()
+    watch(week, :next_morning)
   }
 
   week
+}
+
+pub fn play(recipe: [Letter], take week: Week) -> Week {
+  play_watched(recipe, week, (_, _) => {})
 }
 
 pub fn is_won(week: Week) -> Bool { verdicts.ending(week) is :triumph | :invited }

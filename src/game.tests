@@ -40,6 +40,33 @@ test "a burned letter costs nothing" {
   expect game == quiet_game()
 }
 
+test "undo strikes out one sentence, and frees its guinea" {
+  var game = Game(7)
+  _ = type_in(edit game, ["write colonel", "admit trifle", "admit harp trifle shawl"])
+  expect game.respond("undo").words().list().join(" ")
+    == `You strike out: "It is my painful duty to report that I used Aunt Lavinia's shawl first as a mop and then as a kilt."`
+  expect printed.paragraphs_of(game.respond("read"))[1]
+    == "I freely confess that I sat in your trifle. I cannot sleep for thinking that I went in at one side of Miss Quill's harp and out at the other."
+  _ = game.respond("amends trousers train trifle harp")
+  expect refuse(edit game, "amends shawl").contains("haven't the guineas")
+  expect type_in(edit game, ["undo", "amends shawl"]).starts_with("  \"By way of amends")
+  expect game.respond("send").contains("You have 0 guineas")
+}
+
+test "a blank sheet gives way to another, to the morning or to the fire" {
+  var game = Game(7)
+  expect type_in(edit game, ["write aunt", "write quill", "send"]).starts_with("Dear Miss Quill,")
+  expect game.week.posted == [weeks.Posted { reader: :quill, day: 0, letter: [] }]
+  expect type_in(edit game, ["write bishop", "wait"]).starts_with("=== TUESDAY")
+  expect refuse(edit game, "send").starts_with("You have no letter in hand.")
+  expect type_in(edit game, ["write aunt", "burn"]) == "It burns beautifully. "
+}
+
+test "a line with nothing but small words prints the help" {
+  var game = Game(7)
+  expect game.respond(each("the", "the letter", ",")) == game.respond("help")
+}
+
 test "a line adds and prints just the sentences that are new" {
   verb = each("admit", "plead a wasp for", "blame the Bishop for", "amends for")
   var game = Game(7)

@@ -1,7 +1,9 @@
 import ./calendar { Meeting }
 import ./fixtures { evening_where, letter_of, week_where }
+import ./game { Game }
 import ./letters { Sentence }
 import ./printed
+import ./typing { spend_day, type_in }
 import ./weeks { Week }
 import /test/recipes { Letter }
 
@@ -51,6 +53,62 @@ test "the Duchess answers each sentence about the last straw, and says why it's 
   expect paragraphs[6]
     == "I had been endeavouring not to have noticed the harp. You confess it, I see. Your guinea has gone to the under-footman. That makes six, Mr Pym. Five may be regarded as a misfortune; six is a career. It is the last straw, and nothing that you write will mend it."
   expect paragraphs.count(text => text.contains("last straw")) == 1
+}
+
+fn only_reply(morning: Str) -> List<Text> {
+  [reply] = printed.post_in(morning) else panic("one reply was due")
+  reply.paragraphs
+}
+
+// The paragraph that answers what was said of the incident.
+fn answer_on(incident: Incident, morning: Str) -> Text {
+  only_reply(morning).first_where(text => printed.names(text, incident)) else panic("no answer")
+}
+
+test "a reply says that a scapegoat is used up, and that nothing more was needed" {
+  var game = Game(7)
+  tuesday = spend_day(edit game, :colonel, "blame bishop for trifle harp\nadmit trousers")
+  expect answer_on(:harp, tuesday).contains("The Bishop cannot have done everything.")
+  letter = "admit trousers trifle\namends trousers\nblame aunt trousers\nplead wasp trousers"
+  wednesday = spend_day(edit game, :colonel, letter)
+  expect answer_on(:trousers, wednesday)
+    == "You return to your trousers. You confess it, but it is already forgiven. There was no need to bring a wasp into it. It is too late to bring Aunt Lavinia into it. No amends were needed, but I shall not stop you."
+  expect wednesday.contains("You have 3 guineas")
+}
+
+test "a reply says that a confession or an excuse is stale, or that no excuse will do" {
+  var game = Game(7)
+  _ = spend_day(edit game, :colonel, "admit trifle\nplead wasp trousers")
+  wednesday = spend_day(edit game, :colonel, "admit trifle\nplead wasp shawl\nplead love trousers")
+  expect answer_on(:trifle, wednesday)
+    .contains("You have confessed it before, and it does not improve with repetition.")
+  expect answer_on(:shawl, wednesday).contains("You have already had the use of a wasp.")
+  expect answer_on(:trousers, spend_day(edit game, :colonel, "plead fever trousers"))
+    .contains("You now plead a fever, but I have done with your excuses for it.")
+}
+
+test "two guests who were given different excuses each say what the other was told" {
+  var game = Game(7)
+  _ = type_in(edit game, ["write aunt", "plead wasp harp", "admit trousers", "send"])
+  _ = spend_day(edit game, :quill, "plead love harp")
+  [reply, note] = printed.post_in(game.respond("wait")) else panic("two letters were due")
+  expect reply.sender == :aunt and note.sender == :quill
+  postscript = reply.paragraphs.first_where(text => text.starts_with("P.S.")) else panic("no P.S.")
+  expect postscript.contains(
+    "She was told that you put the harp down to love. We laid your letters side by side."
+  )
+  expect reply.paragraphs.last()
+    == "Disregard my compliments above. Everything is going to the dog."
+  expect note.paragraphs.any(
+    text => text.contains("She was told that you put my harp down to a wasp.")
+  )
+}
+
+test "an empty letter puzzles a guest who noticed nothing" {
+  var game = Game(155)
+  paragraphs = only_reply(spend_day(edit game, :colonel, ""))
+  expect paragraphs[1] == "Thank you for your note. I cannot think what prompted it."
+  expect paragraphs[2].starts_with("You're a sound fellow, from the waist up.")
 }
 
 // Whether a paragraph names the incident, and answers a confession.

@@ -7,10 +7,24 @@ import ./letters { Sentence }
 import ./model { Delivery, Model, Person }
 import ./printed { Received, answers_confession, names, says }
 import ./sittings { Plan, expect_means, plans_for, type_week }
-import ./typing { silent_week }
+import ./typing { silent_week, type_in }
 import ./verdicts { Ending, Mood }
 import ./voices { Cue }
 import /test/recipes { Letter }
+
+test "letters that are sent on Friday are awaited on Saturday, and answered before the verdict" {
+  var game = Game(7)
+  first = type_in(edit game, ["wait", "wait", "wait", "wait", "write duchess", "send"])
+  second = type_in(edit game, ["write bishop", "send"])
+  for answer in [first, second] { expect answer.contains("Expect an answer on Sunday.") }
+  expect second.ends_with("That is all that he will carry today. Type \"wait\" for the morning. ")
+  saturday = type_in(edit game, ["wait"])
+  expect saturday.contains("Nothing in the post but a tailor's circular.")
+  expect saturday.contains("You are waiting to hear from the Duchess and the Bishop.")
+  expect saturday.contains("It is the last day for letters.")
+  (post, some(_)) = game.respond("wait").cut_text("THE VERDICT") else panic("no verdict")
+  expect printed.post_in(post).map(received => received.sender) == [:duchess, :bishop]
+}
 
 // A letter that was sent, and how the model says that its reader felt on finishing it.
 data Sent { sentences: List<Sentence>, reader: Person }

@@ -1,9 +1,9 @@
 // The writing desk: composing a letter, and how a line is refused. Other subjects that are tested
 // through the game have files of their own, which AGENTS.md lists.
-import ./commands { Action }
 import ./fixtures { week_where }
 import ./printed
 import ./typing { refuse, type_in }
+import ./vocabulary { Action }
 
 // Other modules' tests need these to reach a game's private fields.
 pub fn week_of(game: Game) -> read Week { game.week }

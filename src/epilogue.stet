@@ -1,7 +1,6 @@
 // Sunday's verdict, and at last the truth about who noticed what.
-import unicode
+import ./grids
 import ./guests { Guest }
-import ./incidents { Incident }
 import ./opinions { Opinion }
 import ./prose { hanging, paragraph }
 import ./verdicts { Ending }
@@ -28,7 +27,7 @@ table fate(ending: Ending) -> Str {
 }
 
 fn revelation(week: Week) -> Text {
-  grid = incident_grid(week.evening.chain, (guest, incident) => {
+  grid = grids.of_incidents(week.evening.chain, (guest, incident) => {
     how_known(week.opinion(guest, incident))
   })
 
@@ -45,14 +44,4 @@ fn how_known(opinion: Opinion) -> Text {
   }
 
   "{source}{if opinion.is_resented() { "*" } else { "" }}"
-}
-
-// A row for each incident, and a column for each guest.
-pub fn incident_grid(chain: [Incident], cell: fn(Guest, Incident) -> Text) -> Text {
-  var rows: List<List<Text>> = [[""] + Guest.all.map(guest => "{guest.name.pad_end(9)}")]
-  for incident in chain {
-    rows.push(["  {incident.name}"] + Guest.all.map(guest => cell(guest, incident)))
-  }
-
-  unicode.format_table(rows, []).lines().map(line => "{line.trim_end()}\n").join("")
 }

@@ -213,7 +213,7 @@ fn Game.wait(edit self) -> Text {
     invariant is_true_of_duchess(@notebook, @week)
     invariant keeps_warning(old @notebook, @notebook)
 
-    @notebook.record(mail)
+    @notebook.record_mail(mail)
     letter = replies.mail_text(mail, edit @asides)
     pages.push("From {mail.mind.guest.title}:\n\n{letter}\n{ruled_line}\n")
   }

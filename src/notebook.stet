@@ -2,8 +2,8 @@
 // else, so it can't leak a secret.
 import ./calendar { Day, day_name }
 import ./enquiries { Finding, Knowledge, Report }
-import ./epilogue
 import ./evening { Recollection }
+import ./grids
 import ./guests { Guest }
 import ./incidents { Incident }
 import ./letters { Sentence }
@@ -53,7 +53,7 @@ pub fn Notebook.record_sent(edit self, reader: Guest, letter: [Sentence]) {
 
 // A guest's first reply shows all that they know, and later post shows each change. A note from
 // someone who has never replied shows only their mood.
-pub fn Notebook.record(edit self, mail: Mail) {
+pub fn Notebook.record_mail(edit self, mail: Mail) {
   claim every incident in @known_to_duchess {
     (old @known_to_duchess).has(incident) or shows_duchess_knows(mail, incident)
   }
@@ -101,7 +101,7 @@ pub fn Notebook.is_warning_due(self) -> Bool {
 }
 
 pub fn Notebook.page(self, chain: [Incident]) -> Text {
-  grid = epilogue.incident_grid(chain, (guest, incident) => @cell(guest, incident))
+  grid = grids.of_incidents(chain, (guest, incident) => @cell(guest, incident))
   moods = @last_heard.map((_, mind) => mood_text(mind)).join(" ")
   full_key = if @reports.is_empty() { key } else { "{key} {reports_key}" }
   footnotes = paragraph("{full_key}\n\n{moods}".trim_end())

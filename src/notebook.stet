@@ -1,17 +1,18 @@
-// What the player remembers, and has gathered from the post and from Mossop. It's given nothing
-// else, so it can't leak a secret.
+// What the player remembers, and has gathered from the post and from Mossop. A piece of mail
+// carries its writer's whole mind, secrets and all, so `record_mail` has to keep only what the
+// letter shows. Whatever is kept here may then be printed.
 import ./calendar { Day, day_name }
 import ./enquiries { Finding, Knowledge, Report }
 import ./evening { Recollection }
 import ./grids
 import ./guests { Guest }
 import ./incidents { Incident }
-import ./letters { Sentence }
+import ./letters { Excuse, Sentence }
 import ./minds { Mind }
 import ./opinions { Opinion }
 import ./prose { hanging, paragraph }
 import ./servants
-import ./verdicts
+import ./verdicts { Mood }
 import ./weeks { Mail }
 
 const key = "Each ! is a measure of resentment. A sentence that works removes two, or three if it flatters, and a guest will overlook one in all. A - is something that they didn't know of, and (wasp) is forgiven on that excuse."
@@ -20,9 +21,14 @@ const reports_key = "By Mossop's account, \"plain\" is a plain view, and \"knows
 
 pub const all_six_warning = "The Duchess knows of all six. Her invitation is past praying for.\n"
 
+// How a guest's last letter left things, as a whole and for one incident.
+type Standing = lost | mood(Mood)
+type Entry = unaware | resented(points: Int, is_admitted: Bool) | excused(Excuse) | forgiven
+
 pub type Notebook {
-  last_heard: Map<Guest, Mind> = Map(),
-  replied: Set<Guest> = Set(),
+  standings: Map<Guest, Standing> = Map(),
+  // Only a guest who has replied has a column. It has an entry for each of `Incident.all`.
+  columns: Map<Guest, List<Entry>> = Map(),
   pub readonly reports: List<Report> = [],
   // What the player has been shown that the Duchess knows of. She may know of more.
   pub readonly known_to_duchess: Set<Incident> = Set(),
@@ -59,9 +65,23 @@ pub fn Notebook.record_mail(edit self, mail: Mail) {
   }
 
   guest = mail.mind.guest
-  @last_heard[guest] = mail.mind
-  if mail.reply is not none { @replied.add(guest) }
+  @standings[guest] = standing_with(mail.mind)
+  if mail.reply is not none or @columns.has(guest) {
+    @columns[guest] = Incident.all.map(incident => entry_for(mail.mind.opinion(incident)))
+  }
+
   @known_to_duchess.extend(Incident.all.filter(incident => shows_duchess_knows(mail, incident)))
+}
+
+fn standing_with(mind: Mind) -> Standing {
+  is_lost = mind.is_slandered() or mind.last_straw() is not none
+  if is_lost { :lost } else { :mood(verdicts.mood(mind)) }
+}
+
+fn entry_for(opinion: Opinion) -> Entry {
+  if opinion.is_resented() { return :resented(opinion.grudge, opinion.is_admitted) }
+  if not opinion.is_known() { return :unaware }
+  if opinion.story is :believed(excuse) { :excused(excuse) } else { :forgiven }
 }
 
 // Gossip is known to both who shared it. Her own reply names all that she knows, unless an earlier
@@ -102,21 +122,22 @@ pub fn Notebook.is_warning_due(self) -> Bool {
 
 pub fn Notebook.page(self, chain: [Incident]) -> Text {
   grid = grids.of_incidents(chain, (guest, incident) => @cell(guest, incident))
-  moods = @last_heard.map((_, mind) => mood_text(mind)).join(" ")
+  moods = @standings.map((guest, standing) => standing_text(guest, standing)).join(" ")
   full_key = if @reports.is_empty() { key } else { "{key} {reports_key}" }
   footnotes = paragraph("{full_key}\n\n{moods}".trim_end())
   warning = if @is_warning_due() { "\n{all_six_warning}" } else { "" }
   "YOUR NOTES, FROM THEIR LAST LETTERS\n\n{grid}\n{footnotes}{warning}{@report_list()}"
 }
 
-// Guests never forget, so a report from before their last letter can't disagree with a - in it.
+// A report fills in only what the post hasn't shown a guest to know. Guests never forget, so one
+// from before their last letter can't disagree with that letter.
 fn Notebook.cell(self, guest: Guest, incident: Incident) -> Text {
-  heard = if @replied.has(guest) { entry(@last_heard[guest].opinion(incident)) } else { "?" }
-  if heard is "?" | "-" and @latest_finding(guest, incident) is some((_, finding)) {
-    return mark(finding.knowledge)
+  entry = @columns.get(guest).map(column => column[Int(incident)])
+  if entry is none | some(:unaware) and @latest_finding(guest, incident) is some((_, finding)) {
+    return finding_mark(finding.knowledge)
   }
 
-  heard
+  entry.map(entry_mark) else "?"
 }
 
 fn Notebook.latest_finding(self, guest: Guest, incident: Incident) -> (Day, Finding)? {
@@ -148,25 +169,25 @@ fn Notebook.report_list(self) -> Text {
 // What's still open between the player and one guest, for when they begin a letter. Until the
 // guest has replied, the player's `recollection` of them has to do.
 pub fn Notebook.reminder(self, guest: Guest, recollection: Str) -> Text {
-  mind = @last_heard.get(guest) else return recollection
-  if not @replied.has(guest) { return "{mood_text(mind)} {recollection}" }
+  mood = standing_text(guest, @standings.get(guest) else return recollection)
+  column = @columns.get(guest) else return "{mood} {recollection}"
   var grievances = List<Text>()
   for incident in Incident.all {
-    opinion = mind.opinion(incident)
-    if not opinion.is_resented() { continue }
-    admitted = if opinion.is_admitted { " (admitted)" } else { "" }
-    grievances.push("{incident.name} {entry(opinion)}{admitted}")
+    entry = column[Int(incident)]
+    :resented(_, is_admitted) = entry else continue
+    admitted = if is_admitted { " (admitted)" } else { "" }
+    grievances.push("{incident.name} {entry_mark(entry)}{admitted}")
   }
 
-  if grievances.is_empty() { return mood_text(mind) }
-  "{mood_text(mind)} Unforgiven: {grievances.join(", ")}"
+  if grievances.is_empty() { return mood }
+  "{mood} Unforgiven: {grievances.join(", ")}"
 }
 
 // Mossop's latest word on one guest, for when the player begins a letter. A reply says all the
 // rest, but needn't give away a plain view.
 pub fn Notebook.reported_of(self, guest: Guest) -> Text {
   var latest = Incident.all.filter_map(incident => @latest_finding(guest, incident))
-  if @replied.has(guest) {
+  if @columns.has(guest) {
     latest.retain(((_, finding)) => finding.knowledge == :plain_view)
   }
 
@@ -180,20 +201,22 @@ pub fn Notebook.reported_of(self, guest: Guest) -> Text {
   text
 }
 
-fn entry(opinion: Opinion) -> Text {
-  if opinion.is_resented() { return "!".repeat(opinion.grudge) }
-  if not opinion.is_known() { return "-" }
-  if opinion.story is :believed(excuse) { "({excuse.name})" } else { "forgiven" }
+fn entry_mark(entry: Entry) -> Text {
+  match entry {
+    :unaware => "-"
+    :resented(points, _) => "!".repeat(points)
+    :excused(excuse) => "({excuse.name})"
+    :forgiven => "forgiven"
+  }
 }
 
-table mark(knowledge: Knowledge) -> Str {
+table finding_mark(knowledge: Knowledge) -> Str {
   :plain_view => "plain"
   :knows      => "knows"
   :unaware    => "-"
 }
 
-fn mood_text(mind: Mind) -> Text {
-  is_lost = mind.is_slandered() or mind.last_straw() is not none
-  mood = if is_lost { "lost to you for good" } else { verdicts.mood(mind).name }
-  "{prose.capitalized(mind.guest.title)} was {mood}."
+fn standing_text(guest: Guest, standing: Standing) -> Text {
+  state = if standing is :mood(mood) { mood.name } else { "lost to you for good" }
+  "{prose.capitalized(guest.title)} was {state}."
 }

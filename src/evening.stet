@@ -3,6 +3,9 @@ import random
 import ./guests { Guest, guest_count }
 import ./incidents { Incident, Place }
 
+// An evening's incidents are the trousers, and one possession of each guest's.
+pub const chain_size = 1 + guest_count
+
 // Someone who only glimpsed an incident can still be told a story about how it happened.
 pub type View = plain | glimpse
 pub data Sighting { guest: Guest, incident: Incident, view: View }

@@ -3,7 +3,7 @@ import ./typing { silent_week }
 
 test "the trousers come first, and every guest loses one thing" (seed: Int) {
   chain = Evening(seed).chain
-  expect chain.size == 6 and chain[0] == :trousers
+  expect chain.size == 6 and chain_size == 6 and chain[0] == :trousers
   for guest in Guest.all { expect chain.count(incident => incident.owner == guest) == 1 }
 }
 

@@ -1,5 +1,5 @@
 // How a guest takes a letter, and what happens when two of them compare notes.
-import ./evening { Evening }
+import ./evening { Evening, chain_size }
 import ./guests { Guest }
 import ./incidents { Incident, incident_count }
 import ./letters { Excuse, Gesture, Sentence }
@@ -13,8 +13,8 @@ const flattering_relief: Points = 3
 // it, a player could guess wrong for nothing, and it wouldn't matter who saw what.
 const shock = 5
 
-// How many incidents the Duchess will have brought up with her. It's one fewer than an evening has.
-const patience = 5
+// How many incidents the Duchess will have brought up with her.
+const patience = chain_size - 1
 
 pub data Accusation { incident: Incident, scapegoat: Guest }
 
@@ -254,12 +254,13 @@ pub fn Mind.read_letter(edit self, letter: [Sentence]) -> Reaction {
     remarks.push(Remark { sentence, reception })
   }
 
-  Reaction { remarks, omissions: @bristle_at_omissions(letter) }
+  Reaction { remarks, omissions: @weigh_omissions(letter) }
 }
 
-// A letter counts against each incident that none has yet dealt with. An excuse puts that off until
-// it's exposed. Returns those that the guest bristles at, and this letter doesn't name.
-fn Mind.bristle_at_omissions(edit self, letter: [Sentence]) -> List<Incident> {
+// A letter counts against each incident that none has yet dealt with. The guest bristles at once,
+// unless an excuse covers it, and then the omission is saved up in case that excuse is exposed.
+// Returns those that the guest bristles at, and this letter doesn't name.
+fn Mind.weigh_omissions(edit self, letter: [Sentence]) -> List<Incident> {
   claim every incident: Incident {
     was = (old self).opinion(incident)
     @opinion(incident).source == was.source and @opinion(incident).story == was.story

@@ -3,7 +3,7 @@
 // letter shows. Whatever is kept here may then be printed.
 import ./calendar { Day, day_name }
 import ./enquiries { Finding, Knowledge, Report }
-import ./evening { Recollection }
+import ./evening { Recollection, chain_size }
 import ./grids
 import ./guests { Guest }
 import ./incidents { Incident }
@@ -117,7 +117,7 @@ pub fn Notebook.record_report(edit self, report: Report) {
 
 // It goes by what the player has been shown, since what she really knows is a secret until Sunday.
 pub fn Notebook.is_warning_due(self) -> Bool {
-  Incident.all.count(incident => @known_to_duchess.has(incident)) >= 6
+  Incident.all.count(incident => @known_to_duchess.has(incident)) >= chain_size
 }
 
 pub fn Notebook.page(self, chain: [Incident]) -> Text {

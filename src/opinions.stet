@@ -28,7 +28,9 @@ pub type Opinion {
   claim every method { may_become(old self, self) }
   claim every method { exposure_costs(old self, self) }
 
-// Being caught out never pays, even though the incident may then be admitted afresh.
+// The step that exposes an excuse leaves more for an admission to mend, even though the incident
+// may then be admitted afresh. This says nothing of later steps. That being caught out never pays
+// over several letters is only tested, in minds.tests.
 pub spec fn exposure_costs(before: Opinion, after: Opinion) -> Bool {
   if before.story is not :exposed and after.story is :exposed {
     left_by_admission(after) > left_by_admission(before)

@@ -7,6 +7,9 @@ import ./weeks { Week }
 // How much a guest can still resent, and invite you anyway.
 pub const tolerance = 1
 
+// How much a guest can resent, and be only cold.
+const composure = 4
+
 // How many of the other four have to speak for you before the Duchess will.
 pub const friends_needed = 2
 
@@ -20,7 +23,7 @@ pub fn mood(mind: Mind) -> Mood {
     :warm
   } else if resentment <= tolerance {
     :civil
-  } else if resentment <= 4 {
+  } else if resentment <= composure {
     :cold
   } else {
     :furious

@@ -328,7 +328,7 @@ pub fn Week.post(edit self, reader: Guest, letter: [Sentence]) {
   if @refusal(reader, letter) is some(reason) { fail reason }
   @purse -= letters.cost(letter)
   @posted.push(Posted { reader, day: @day, letter })
-  due = min(@day + delay(reader), verdict_day)
+  due = @reply_day(reader)
   edit mind = @minds[Int(reader)]
   before = copy mind
   reaction = mind.read_letter(letter)

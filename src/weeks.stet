@@ -326,9 +326,9 @@ pub fn Week.post(edit self, reader: Guest, letter: [Sentence]) {
   }
 
   if @refusal(reader, letter) is some(reason) { fail reason }
+  due = @reply_day(reader)
   @purse -= letters.cost(letter)
   @posted.push(Posted { reader, day: @day, letter })
-  due = @reply_day(reader)
   edit mind = @minds[Int(reader)]
   before = copy mind
   reaction = mind.read_letter(letter)

@@ -194,36 +194,53 @@ fn Game.wait(edit self) -> Text {
 
   @check_desk_is_clear()
   @draft = none
-  Morning { post, reports } = @week.next_day()
-  prove every mail in post {
+  morning = @week.next_day()
+  @take_notes(morning)
+  @morning_page(morning)
+}
+
+fn Game.take_notes(edit self, morning: Morning) {
+  // The notebook believes what it's given. So the warning is true only if the post is right about
+  // what the Duchess knows, and Mossop is right about what anyone does.
+  proved require every mail in morning.post {
     every incident: Incident {
       if notebook.shows_duchess_knows(mail, incident) { duchess_knows(@week, incident) }
     }
   }
 
-  prove every report in reports {
+  proved require every report in morning.reports {
     every finding in report.findings {
       finding.knowledge == :unaware or @week.opinion(finding.guest, finding.incident).is_known()
     }
   }
 
-  var pages: List<Text> = [@heading()]
-  if post.is_empty() { pages.push("Nothing in the post but a tailor's circular.\n") }
-  for mail in post {
+  for mail in morning.post {
     invariant is_true_of_duchess(@notebook, @week)
     invariant keeps_warning(old @notebook, @notebook)
 
     @notebook.record_mail(mail)
+  }
+
+  for report in morning.reports {
+    invariant is_true_of_duchess(@notebook, @week)
+    invariant keeps_warning(old @notebook, @notebook)
+
+    @notebook.record_report(report)
+  }
+}
+
+// The notebook has to have this morning's news already, since that may bring on the warning.
+fn Game.morning_page(edit self, morning: Morning) -> Text {
+  var pages: List<Text> = [@heading()]
+  if morning.post.is_empty() { pages.push("Nothing in the post but a tailor's circular.\n") }
+  for mail in morning.post {
     letter = replies.mail_text(mail, edit @asides)
     pages.push("From {mail.mind.guest.title}:\n\n{letter}\n{ruled_line}\n")
   }
 
-  for report in reports {
-    invariant is_true_of_duchess(@notebook, @week)
-    invariant keeps_warning(old @notebook, @notebook)
-
-    pages.push("{servants.report_text(report, @notebook.reports)}\n{ruled_line}\n")
-    @notebook.record_report(report)
+  reports = @notebook.reports
+  for at in reports.size - morning.reports.size..reports.size {
+    pages.push("{servants.report_text(reports[at], reports[..at])}\n{ruled_line}\n")
   }
 
   if not @week.is_over() and @notebook.is_warning_due() { pages.push(all_six_warning) }

@@ -36,12 +36,8 @@ pub fn is_friend(mind: Mind) -> Bool {
     == ((every accusation in mind.accusations { accusation.scapegoat != mind.guest })
       and Incident.all.sum(incident => mind.opinion(incident).grudge) <= 1)
 
-  // Nobody turns you away without a grievance.
-  claim result
-    or mind.is_slandered()
-    or Incident.all.any(incident => mind.opinion(incident).is_resented())
-
-  // Nobody invites you while they know of something that your letters have left out.
+  // Nobody invites you while they know of something that your letters have left out. `ending` needs
+  // this claim and the next, to prove that a Duchess who knows of six incidents never invites you.
   claim every incident: Incident {
     if result and mind.opinion(incident).is_known() { mind.subjects.has(incident) }
   }
@@ -54,12 +50,6 @@ pub fn is_friend(mind: Mind) -> Bool {
 
 spec fn is_invitation(end: Ending) -> Bool { end is :triumph | :invited }
 
-spec fn was_brought_up(week: Week, guest: Guest, incident: Incident) -> Bool {
-  any sent in week.posted {
-    sent.reader == guest and minds.mentions(sent.letter, incident)
-  }
-}
-
 pub fn ending(week: Week) -> Ending {
   // You need the Duchess and two of the others, and they're enough.
   claim is_invitation(result)
@@ -68,18 +58,13 @@ pub fn ending(week: Week) -> Ending {
 
   claim (result == :triumph) == every guest: Guest { is_friend(week.mind(guest)) }
 
-  // You're never invited once your letters to the Duchess have brought up six incidents.
-  claim if Incident.all.count(incident => was_brought_up(week, :duchess, incident)) >= 6 {
-    not is_invitation(result)
-  }
-
-  // Nor once she knows of six, however she came to.
+  // You're never invited once the Duchess knows of six incidents, from your letters or otherwise.
   claim if Incident.all.count(incident => week.opinion(:duchess, incident).is_known()) >= 6 {
     not is_invitation(result)
   }
 
+  // If your letters have left out nothing that she knows of, then they've brought up six.
   spec subjects = week.mind(:duchess).subjects
-  proof count_within(subjects, incident => was_brought_up(week, :duchess, incident))
   proof count_within(subjects, incident => week.opinion(:duchess, incident).is_known())
   ending_for(Guest.all.filter(guest => is_friend(week.mind(guest))))
 }

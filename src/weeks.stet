@@ -112,9 +112,7 @@ pub type Week {
 
   // A guest's subjects are just what the letters to them have brought up.
   claim every guest: Guest, incident: Incident {
-    @minds[Int(guest)].subjects.has(incident) == any sent in @posted {
-      sent.reader == guest and minds.mentions(sent.letter, incident)
-    }
+    @minds[Int(guest)].subjects.has(incident) == was_brought_up(self, guest, incident)
   }
 
   // Gossip that's waiting to be sent is known to both who shared it.
@@ -146,9 +144,13 @@ spec fn has_grounds(week: Week, guest: Guest, incident: Incident) -> Bool {
     some(:witnessed(view)) => week.evening.view(guest, incident) == view
     some(:told(teller)) =>
       week.opinion(teller, incident).is_known() and have_met(week, guest, teller)
-    some(:read) => any sent in week.posted {
-      sent.reader == guest and minds.mentions(sent.letter, incident)
-    }
+    some(:read) => was_brought_up(week, guest, incident)
+  }
+}
+
+spec fn was_brought_up(week: Week, guest: Guest, incident: Incident) -> Bool {
+  any sent in week.posted {
+    sent.reader == guest and minds.mentions(sent.letter, incident)
   }
 }
 
@@ -463,6 +465,8 @@ pub fn Week.next_day(edit self) -> Morning {
 fn Week.spend_afternoon(edit self) {
   require not @is_over()
 
+  // These three claims repeat some of `next_day`'s, since the meeting is what makes those true.
+  // Each saves its proof a long search through this function.
   claim @day == old @day + 1
 
   // A guest learns nothing but what another already knew.
@@ -481,7 +485,8 @@ fn Week.spend_afternoon(edit self) {
     }
   }
 
-  // Nobody who comes to the meeting can give a watertight story away.
+  // Nobody who comes to the meeting can give a watertight story away, which is why the week's claim
+  // that it's never exposed still holds afterward.
   prove every guest: Guest, incident: Incident, excuse: Excuse {
     opinion = @opinion(guest, incident)
     if is_watertight(self, incident, excuse) {

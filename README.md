@@ -27,7 +27,7 @@ week's first two.
 To win, you need the Duchess and two of the others. A guest invites you if they have at most one
 point of resentment left, shown as a `!` in your notes, and haven't learned that you blamed them.
 The Duchess can forgive five incidents, but never all six, so there must be one that she never hears
-of. NOTES.md has the rules in full.
+of. NOTES.md has the rest of the rules.
 
 ### An example
 

@@ -1,5 +1,5 @@
-// A plain version of the whole week, written from NOTES.md. It shares the game's types, but none of
-// its rules, numbers or helpers, so that one slip can't change both.
+// A plain version of the whole week, written from NOTES.md and README.md. It shares the game's
+// types, but none of its rules, numbers or helpers, so that one slip can't change both.
 import ./calendar { Meeting }
 import ./enquiries { Finding, Knowledge, Report, Topic }
 import ./evening { Evening }
